@@ -1,0 +1,70 @@
+// The spectrograph, and whether one source of light fits it. Light is spread along x, and slits
+// run along y.
+import ./geometry { Extent, Length, Point, Rect, origin }
+
+// All sizes are measured in the plane of the plate, even the detector's.
+pub data Instrument {
+  plate: Extent,
+  margin: Length,  // the rim of the plate that has to stay uncut
+  detector: Extent,
+  slit: Extent,
+  star_box: Length,  // the side of an alignment star's square hole
+  stripe_length: Length,
+  gap: Length,  // the least distance between two stripes
+} where slit.width <= stripe_length, star_box <= stripe_length
+
+pub type Priority = Int where 0 <= it <= 1_000_000_000
+pub type Role = target(Priority) | required_star | spare_star
+
+// A target or a star at one rotation. It has no place if its light comes nowhere near the plate.
+pub data Source { role: Role, place: Point? }
+
+// `opening` is cut out of the plate, and lights `stripe` on the detector.
+pub data Hole { source: Size, role: Role, center: Point, opening: Rect, stripe: Rect }
+
+pub type Misfit = off_plate | off_detector
+pub type Fit = fits(Hole) | misfit(Misfit)
+
+// What a hole adds to the mask's total.
+pub fn Role.priority(self) -> Priority {
+  if self is :target(priority) { priority } else { 0 }
+}
+
+pub fn Instrument.plate_rect(self) -> Rect { Rect.around(origin, @plate) }
+pub fn Instrument.detector_rect(self) -> Rect { Rect.around(origin, @detector) }
+
+// Returns the hole that `sources[index]` would get if it were alone, or why it can't have one.
+pub fn Instrument.fit(self, sources: [Source], index: Size) -> Fit {
+  require index < sources.size
+  claim if result is :fits(hole) {
+    hole.source == index
+      and hole.role == sources[index].role
+      and sources[index].place == hole.center
+      and @is_sound(hole)
+  }
+
+  role = sources[index].role
+  center = sources[index].place else return :misfit(:off_plate)
+  extent = if role is :target(_) { @slit } else { Extent { width: @star_box, height: @star_box } }
+  opening = Rect.around(center, extent)
+  stripe = Rect.around(center, Extent { width: @stripe_length, height: extent.height })
+  if not @plate_rect().holds(opening, @margin) { return :misfit(:off_plate) }
+
+  // A star is only looked at without the grating, so its stripe may run off the detector.
+  recorded = if role is :target(_) { stripe } else { opening }
+  if not @detector_rect().holds(recorded) { return :misfit(:off_detector) }
+  :fits(Hole { source: index, role, center, opening, stripe })
+}
+
+// The hole is on the plate, its stripe has the full length, and the detector sees what it needs to.
+pub spec fn Instrument.is_sound(self, hole: Hole) -> Bool {
+  @plate_rect().holds(hole.opening, @margin)
+    and hole.stripe.right - hole.stripe.left == @stripe_length
+    and hole.stripe.holds(hole.opening)
+    and @detector_rect().holds(if hole.role is :target(_) { hole.stripe } else { hole.opening })
+}
+
+// Whether the two holes are too close to be on one mask.
+pub fn Instrument.clash(self, a: Hole, b: Hole) -> Bool {
+  not geometry.are_apart(a.stripe, b.stripe, @gap)
+}
