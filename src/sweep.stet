@@ -1,0 +1,117 @@
+// Finds the set of stripes with the highest total priority in which no two clash.
+//
+// A line sweeps up the detector. Of the stripes chosen so far, only those that the line has just
+// passed can still block another. So among the selections that agree on those, only the best needs
+// to be kept. There are few when a few stripes fit side by side, and very many when lots do.
+import ./geometry { Point }
+import ./instrument { Priority }
+
+pub data Candidate { source: Size, center: Point, priority: Priority }
+
+// Two candidates clash if their centers are closer than this in both x and y.
+pub data Spacing { x: Int, y: Int } where x > 0, y > 0
+
+pub fn Spacing.clash(self, a: Candidate, b: Candidate) -> Bool {
+  (a.center.x - b.center.x).abs() < @x and (a.center.y - b.center.y).abs() < @y
+}
+
+// A selection is a chain of links from its highest candidate downward. Chains share their tails.
+data Link { candidate: Size, below: Size? }
+data Selection { total: Int, top: Size? }
+
+type Sweep {
+  candidates: [Candidate],  // from the bottom up
+  spacing: Spacing,
+  links: List<Link> = [],
+  first_near: Size = 0,  // Candidates before this one are too far down to block any that are left.
+
+  // Think of each selection as a binary number, with bit i set if it has candidate i. These are in
+  // increasing order, so the ones that agree from `first_near` on are always neighbors.
+  selections: List<Selection> = [Selection { total: 0, top: none }],
+}
+
+// Returns a best set, or none if finding it would mean looking at more than `effort` selections.
+pub fn best_set(candidates: [Candidate], spacing: Spacing, effort: Int) -> List<Candidate>? {
+  rising = candidates.sorted_by(candidate => candidate.center.y)
+  var sweep = Sweep { candidates: rising, spacing }, effort_left = effort
+  for next in 0..rising.size {
+    sweep.move_to(next)
+    effort_left -= sweep.selections.size
+    if effort_left < 0 { return none }
+    sweep.offer(next)
+  }
+
+  sweep.best()
+}
+
+// Moves the line up to a candidate, and keeps the best of the selections that now look alike.
+fn Sweep.move_to(edit self, next: Size) {
+  reach = @candidates[next].center.y - @spacing.y
+  first_near = @candidates.partition_point(candidate => candidate.center.y <= reach)
+  if first_near == @first_near { return }
+  @first_near = first_near
+
+  // The first selection blocks nothing, so another is only worth keeping if its total is higher.
+  var last_kept = 0
+  for at in 1..@selections.size {
+    selection = @selections[at]
+    if selection.total <= @selections[0].total { continue }
+    if not @look_alike(selection, @selections[last_kept]) {
+      last_kept += 1
+      @selections[last_kept] = selection
+    } else if selection.total > @selections[last_kept].total {
+      @selections[last_kept] = selection
+    }
+  }
+
+  @selections.truncate(last_kept + 1)
+}
+
+// For each selection that has room for the candidate, adds one that includes it.
+fn Sweep.offer(edit self, next: Size) {
+  candidate = @candidates[next]
+  count = @selections.size
+  for at in 0..count {
+    selection = @selections[at]
+    if @blocks(selection, candidate) { continue }
+    @selections.push(Selection { total: selection.total + candidate.priority, top: @links.size })
+    @links.push(Link { candidate: next, below: selection.top })
+  }
+}
+
+// Returns the link, if there is one and its candidate can still block another.
+fn Sweep.near_link(self, at: Size?) -> Link? {
+  link = @links[try at]
+  if link.candidate >= @first_near { link } else { none }
+}
+
+fn Sweep.look_alike(self, a: Selection, b: Selection) -> Bool {
+  var in_a = @near_link(a.top), in_b = @near_link(b.top)
+  while in_a is some(one) and in_b is some(other) and one.candidate == other.candidate {
+    in_a = @near_link(one.below)
+    in_b = @near_link(other.below)
+  }
+
+  in_a is none and in_b is none
+}
+
+fn Sweep.blocks(self, selection: Selection, candidate: Candidate) -> Bool {
+  var at = selection.top
+  while @near_link(at) is some(link) {
+    if @spacing.clash(@candidates[link.candidate], candidate) { return true }
+    at = link.below
+  }
+
+  false
+}
+
+fn Sweep.best(self) -> List<Candidate> {
+  winner = @selections.max_by(selection => selection.total) else panic("one is always kept")
+  var chosen = List<Candidate>(), at = winner.top
+  while at is some(link) {
+    chosen.push(@candidates[@links[link].candidate])
+    at = @links[link].below
+  }
+
+  chosen
+}
