@@ -1,0 +1,81 @@
+// Chooses among targets that compete for the detector. The problem is NP-hard, so a field that's
+// too crowded for one sweep gets a good answer in place of the best.
+import ./sweep { Candidate, Spacing }
+
+// A count of steps gives every run the same answer, which a time limit wouldn't.
+pub const usual_effort = 5_000_000
+
+// `is_best` means that no other set has a higher total.
+pub data Choice { chosen: List<Candidate>, is_best: Bool }
+
+// Returns candidates that don't clash, which are worth at least as much as taking them by priority.
+pub fn choose(candidates: [Candidate], spacing: Spacing, effort: Int) -> Choice {
+  if sweep.best_set(candidates, spacing, effort) is some(chosen) {
+    return Choice { chosen, is_best: true }
+  }
+
+  var lanes = Lanes {
+    candidates: candidates.sorted_by(candidate => candidate.center.x),
+    spacing,
+    chosen: Set.of(by_priority(candidates, spacing).map(candidate => candidate.source)),
+  }
+
+  // Narrow lanes are quick to sweep, and wide ones find more.
+  for stripes_across in 1..=2 {
+    while lanes.improve_all(stripes_across * spacing.x, effort) {}
+  }
+
+  Choice { chosen: candidates.filter(candidate => lanes.has(candidate)), is_best: false }
+}
+
+fn by_priority(candidates: [Candidate], spacing: Spacing) -> List<Candidate> {
+  var chosen = List<Candidate>()
+  for candidate in candidates.sorted_by(one => -one.priority) {
+    if not chosen.any(other => spacing.clash(candidate, other)) { chosen.push(candidate) }
+  }
+
+  chosen
+}
+
+fn total(candidates: [Candidate]) -> Int { candidates.sum(candidate => candidate.priority) }
+
+// A selection that's improved one upright lane at a time, while the rest of it stays fixed.
+type Lanes {
+  candidates: List<Candidate>,  // from left to right
+  spacing: Spacing,
+  chosen: Set<Size>,  // their sources
+}
+
+fn Lanes.has(self, candidate: Candidate) -> Bool { @chosen.has(candidate.source) }
+
+fn Lanes.between(self, left: Int, right: Int) -> List<Candidate> {
+  start = @candidates.partition_point(candidate => candidate.center.x < left)
+  end = @candidates.partition_point(candidate => candidate.center.x < right)
+  copy @candidates[start..end]
+}
+
+// Goes once across the field, in lanes that overlap. Returns whether the total rose.
+fn Lanes.improve_all(edit self, width: Int, effort: Int) -> Bool {
+  var has_improved = false, next_left = Int.min_value()
+  for at in 0..@candidates.size {
+    left = @candidates[at].center.x
+    if left < next_left { continue }
+    next_left = left + width / 2
+    if @improve(left, left + width, effort) { has_improved = true }
+  }
+
+  has_improved
+}
+
+fn Lanes.improve(edit self, left: Int, right: Int, effort: Int) -> Bool {
+  lane = @between(left, right)
+  beside = @between(left - @spacing.x, left) + @between(right, right + @spacing.x)
+  fixed = beside.filter(candidate => @has(candidate))
+  free = lane.filter(candidate => not fixed.any(other => @spacing.clash(candidate, other)))
+  best = sweep.best_set(free, @spacing, effort) else return false
+  if total(best) <= total(lane.filter(candidate => @has(candidate))) { return false }
+
+  for candidate in lane { _ = @chosen.swap_remove(candidate.source) }
+  for candidate in best { _ = @chosen.add(candidate.source) }
+  true
+}

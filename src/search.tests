@@ -1,0 +1,37 @@
+import random
+import ./geometry { Point }
+
+const spacing = Spacing { x: 100, y: 10 }
+
+fn scattered(seed: u32, count: Size, width: Int, height: Int) -> List<Candidate> {
+  var rng = random.new(seed)
+  List.filled_by(count, source => Candidate {
+    source,
+    center: Point { x: rng.below(width), y: rng.below(height) },
+    priority: 1 + rng.below(10),
+  })
+}
+
+test "with any effort, nothing clashes and the total is no worse than by priority" (
+  seed: u32,
+  effort: u8,
+) {
+  candidates = scattered(seed, 40, 500, 40)
+  choice = choose(candidates, spacing, Int(effort) * 20)
+  expect total(choice.chosen) >= total(by_priority(candidates, spacing))
+  for i, one in choice.chosen {
+    expect not choice.chosen[..i].any(other => spacing.clash(one, other))
+  }
+
+  if choice.is_best {
+    expect total(choice.chosen) == total(choose(candidates, spacing, usual_effort).chosen)
+  }
+}
+
+test "lanes come within 3% of the best on these crowded fields" {
+  candidates = scattered(u32(each(0..5)), 600, 600, 400)
+  best = choose(candidates, spacing, usual_effort)
+  good = choose(candidates, spacing, 10_000)
+  expect best.is_best and not good.is_best
+  expect total(good.chosen) * 100 >= total(best.chosen) * 97
+}
