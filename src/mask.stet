@@ -1,0 +1,190 @@
+// Lays out the mask for one rotation. The search only suggests targets, and `offer` decides, so no
+// rule here depends on the search being right.
+import ./geometry { share_no_point }
+import ./instrument { Hole, Instrument, Misfit, Source }
+import ./search
+import ./sweep { Candidate, Spacing }
+
+// What became of a source. The numbers are positions in the mask's holes.
+pub type Outcome = cut(Size) | blocked_by(Size) | misfit(Misfit)
+
+pub data Mask {
+  holes: List<Hole>,        // the slits from the top down, and then the stars' boxes
+  outcomes: List<Outcome>,  // one for each source
+  is_best: Bool,            // whether the search ruled out a higher total
+}
+
+// Why there's no mask at a rotation. The numbers are positions in the sources.
+pub type Unusable = star_misfit(Size, Misfit) | stars_clash(Size, Size)
+
+pub fn Mask.total(self) -> Int { @holes.sum(hole => hole.role.priority()) }
+pub fn Mask.slit_count(self) -> Int { @holes.count(hole => hole.role is :target(_)) }
+
+// Each hole is the one that its source should have, and no two clash.
+spec fn can_be_cut(instrument: Instrument, sources: [Source], holes: [Hole]) -> Bool {
+  (every hole in holes {
+    hole.source < sources.size and instrument.fit(sources, hole.source) == :fits(hole)
+  })
+    and every i in 0..holes.size, j in 0..holes.size {
+      if i != j { not instrument.clash(holes[i], holes[j]) }
+    }
+}
+
+spec fn has_required_stars(sources: [Source], holes: [Hole]) -> Bool {
+  every index in 0..sources.size {
+    if sources[index].role is :required_star {
+      any hole in holes { hole.source == index }
+    }
+  }
+}
+
+spec fn is_true(
+  outcome: Outcome,
+  instrument: Instrument,
+  sources: [Source],
+  index: Size,
+  holes: [Hole],
+) -> Bool {
+  index < sources.size and match outcome {
+    :cut(at) => at < holes.size and holes[at].source == index
+    :misfit(reason) => instrument.fit(sources, index) == :misfit(reason)
+    :blocked_by(at) => at < holes.size
+      and (every hole in holes { hole.source != index })
+      and instrument.fit(sources, index) is :fits(wanted)
+      and instrument.clash(wanted, holes[at])
+  }
+}
+
+// All that's promised of a mask.
+pub spec fn Mask.is_right_for(self, instrument: Instrument, sources: [Source]) -> Bool {
+  can_be_cut(instrument, sources, @holes)
+    and has_required_stars(sources, @holes)
+    and @outcomes.size == sources.size
+    and every index in 0..sources.size {
+      is_true(@outcomes[index], instrument, sources, index, @holes)
+    }
+}
+
+// What a right mask means to the astronomer, in terms that don't rely on `fit` or `clash`.
+pub proof fn spoils_no_spectrum(mask: Mask, instrument: Instrument, sources: [Source]) {
+  require mask.is_right_for(instrument, sources)
+  claim every hole in mask.holes {
+    instrument.is_sound(hole) and sources[hole.source].place == hole.center
+  }
+
+  claim every i in 0..mask.holes.size, j in 0..i {
+    share_no_point(mask.holes[i].stripe, mask.holes[j].stripe)
+      and share_no_point(mask.holes[i].opening, mask.holes[j].opening)
+      and mask.holes[i].source != mask.holes[j].source
+  }
+}
+
+// Required stars come first, and then the targets. Spare stars get the room that's left.
+pub fn lay_out(instrument: Instrument, sources: [Source], effort: Int) -> Mask {
+  claim if succeeds { result.is_right_for(instrument, sources) }
+  claim fails == not stars_allow_a_mask(instrument, sources)
+
+  var holes = required_holes(instrument, sources)
+  choice = search.choose(candidates(instrument, sources, holes), spacing(instrument), effort)
+  for candidate in choice.chosen { offer(instrument, sources, candidate.source, edit holes) }
+  for index in by_preference(sources) { offer(instrument, sources, index, edit holes) }
+
+  holes.sort_by(hole => (hole.role is not :target(_), -hole.center.y, hole.center.x))
+  Mask { outcomes: explain_all(instrument, sources, holes), holes, is_best: choice.is_best }
+}
+
+// Each required star fits, and no two of them clash.
+pub spec fn stars_allow_a_mask(instrument: Instrument, sources: [Source]) -> Bool {
+  every i in 0..sources.size {
+    if sources[i].role is :required_star {
+      instrument.fit(sources, i) is :fits(hole) and every j in 0..i {
+        if sources[j].role is :required_star and instrument.fit(sources, j) is :fits(other) {
+          not instrument.clash(hole, other)
+        }
+      }
+    }
+  }
+}
+
+fn required_holes(instrument: Instrument, sources: [Source]) -> List<Hole> {
+  claim if succeeds { can_be_cut(instrument, sources, result) }
+  claim if succeeds { has_required_stars(sources, result) }
+  claim fails == not stars_allow_a_mask(instrument, sources)
+
+  var holes = List<Hole>()
+  for index, source in sources {
+    invariant can_be_cut(instrument, sources, holes)
+    invariant every hole in holes { hole.source < index and hole.role is :required_star }
+    invariant has_required_stars(sources[..index], holes)
+
+    if source.role is not :required_star { continue }
+    hole = match instrument.fit(sources, index) {
+      :fits(fitting) => fitting
+      :misfit(reason) => fail Unusable.star_misfit(index, reason)
+    }
+
+    if holes.first_where(other => instrument.clash(hole, other)) is some(other) {
+      fail Unusable.stars_clash(other.source, index)
+    }
+
+    holes.push(hole)
+  }
+
+  holes
+}
+
+// The targets that fit, and are clear of the holes so far.
+fn candidates(instrument: Instrument, sources: [Source], holes: [Hole]) -> List<Candidate> {
+  var found = List<Candidate>()
+  for index, source in sources {
+    :target(priority) = source.role else continue
+    :fits(hole) = instrument.fit(sources, index) else continue
+    if not holes.any(other => instrument.clash(hole, other)) {
+      found.push(Candidate { source: index, center: hole.center, priority })
+    }
+  }
+
+  found
+}
+
+fn spacing(instrument: Instrument) -> Spacing {
+  Spacing {
+    x: instrument.stripe_length + instrument.gap,
+    y: instrument.slit.height + instrument.gap,
+  }
+}
+
+// The positions of all the sources: the targets from the highest priority down, and then the stars.
+fn by_preference(sources: [Source]) -> List<Size> {
+  positions: List<Size> = List.filled_by(sources.size, index => index)
+  positions.sorted_by(at => (sources[at].role is not :target(_), -sources[at].role.priority()))
+}
+
+// Adds the source's hole if there's room. A hole clashes with itself, so none is added twice.
+fn offer(instrument: Instrument, sources: [Source], index: Size, edit holes: List<Hole>) {
+  proved require can_be_cut(instrument, sources, holes), has_required_stars(sources, holes)
+  claim can_be_cut(instrument, sources, holes), has_required_stars(sources, holes)
+
+  :fits(hole) = instrument.fit(sources, index) else return
+  if not holes.any(other => instrument.clash(hole, other)) { holes.push(hole) }
+}
+
+fn explain_all(instrument: Instrument, sources: [Source], holes: [Hole]) -> List<Outcome> {
+  claim result.size == sources.size
+  claim every index in 0..sources.size { is_true(result[index], instrument, sources, index, holes) }
+
+  List.filled_by(sources.size, index => explain(instrument, sources, index, holes))
+}
+
+fn explain(instrument: Instrument, sources: [Source], index: Size, holes: [Hole]) -> Outcome {
+  claim is_true(result, instrument, sources, index, holes)
+
+  match instrument.fit(sources, index) {
+    :misfit(reason) => :misfit(reason)
+    :fits(wanted) => {
+      if holes.find_where(hole => hole.source == index) is some(at) { return :cut(at) }
+      blocker = holes.find_where(hole => instrument.clash(wanted, hole))
+      :blocked_by(blocker else panic("every source that had room was given a hole"))
+    }
+  }
+}
