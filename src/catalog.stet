@@ -1,0 +1,89 @@
+// Reads the astronomer's lists of targets and stars. One bad row refuses the whole list, since a
+// row that was skipped would be missing from the table.
+import csv
+import unicode
+import ./instrument { Priority, Role }
+import ./sky
+
+pub data Entry { name: Text, position: sky.Position, role: Role }
+pub data BadList { message: Text }
+
+data TargetRow { name: Text, ra: Text, dec: Text, priority: Int }
+data StarRow { name: Text, ra: Text, dec: Text, required: Bool? }
+
+TargetRow is csv.Csv
+StarRow is csv.Csv
+
+pub fn read_targets(text: Str) -> List<Entry> {
+  targets = read_rows(text, reader => {
+    row = reader.decode<TargetRow>(csv.RecordOptions { trim_cells: true })
+    priority = Priority.of(row.priority)
+      else fail bad_line(reader.line, "priority must be from 0 to 1,000,000,000")
+    entry(reader.line, row.name, row.ra, row.dec, :target(priority))
+  })
+
+  if targets.is_empty() { fail BadList { message: "there are no targets" } }
+  targets
+}
+
+// A star is required unless the list says that it isn't.
+pub fn read_stars(text: Str) -> List<Entry> {
+  read_rows(text, reader => {
+    row = reader.decode<StarRow>(csv.RecordOptions {
+      trim_cells: true,
+      allow_missing: ["required"],
+    })
+
+    role: Role = if row.required == false { :spare_star } else { :required_star }
+    entry(reader.line, row.name, row.ra, row.dec, role)
+  })
+}
+
+fn read_rows(
+  text: Str,
+  read_row: fn(csv.Reader) -> Entry fails BadList | csv.RecordError,
+) -> List<Entry> {
+  var entries = List<Entry>(), first_lines = Map<Text, Int>()
+  {
+    var reader = csv.named_reader(text, ',')
+    reader.rename_columns(name => name.trim().lower_ascii())
+    for needed in ["name", "ra", "dec"] {
+      if not reader.names.has(needed) { fail bad_line(1, "there's no column called {needed}") }
+    }
+
+    while reader.next() {
+      if reader.row.all(cell => cell.is_blank()) { continue }
+      found = read_row(reader)
+      if first_lines.get(found.name) is some(first) {
+        fail bad_line(reader.line, "{found.name} is already on line {first}")
+      }
+
+      first_lines[found.name] = reader.line
+      entries.push(found)
+    }
+  } catch e {
+    fail match e {
+      BadList(bad) => bad
+      csv.ParseError(broken) => bad_line(broken.line, "{broken.kind.message()}")
+      csv.RecordError(broken) => bad_line(broken.line, "{broken.column}: {broken.message}")
+    }
+  }
+
+  entries
+}
+
+fn entry(line: Int, name: Str, ra: Str, dec: Str, role: Role) -> Entry {
+  if unicode.trim(name).is_empty() { fail bad_line(line, "the name is blank") }
+  if name.char_list().any(char => char.is_unsafe_to_print()) {
+    fail bad_line(line, "the name has a control character")
+  }
+
+  position = sky.Position {
+    ra: sky.read_ra(ra) else fail bad_line(line, "ra must be 0 to 360 degrees, or HH:MM:SS"),
+    dec: sky.read_dec(dec) else fail bad_line(line, "dec must be -90 to 90 degrees, or DD:MM:SS"),
+  }
+
+  Entry { name, position, role }
+}
+
+fn bad_line(line: Int, problem: Str) -> BadList { BadList { message: "line {line}: {problem}" } }

@@ -1,0 +1,42 @@
+const header = "name,ra,dec,priority\n"
+
+fn refusal(text: Str) -> Text {
+  _ = read_targets(text) catch bad { return bad.message }
+  "accepted"
+}
+
+test "columns are found by name, in a file as a spreadsheet saves it" {
+  text = "\u{feff}Priority, Name ,z,RA,Dec\r\n7,\"Arp 2, east\",0.4, 03:30:00 ,-27.5\r\n,,,,\r\n"
+  position = sky.Position { ra: 52.5, dec: -27.5 }
+  expect read_targets(text) == [Entry { name: "Arp 2, east", position, role: :target(7) }]
+}
+
+test "a star is required unless it says no" {
+  stars = read_stars("name,ra,dec,required\na,1,2,yes\nb,1,2,no\nc,1,2,\n")
+  expect stars.map(star => star.role) == [:required_star, :spare_star, :required_star]
+  expect read_stars("name,ra,dec\na,1,2\n")[0].role == :required_star
+  expect read_stars("name,ra,dec\n").is_empty()
+  expect read_stars("name,ra,dec,required\na,1,2,maybe\n") fails BadList { .. }
+}
+
+test "a bad list is refused, with the line and the reason" {
+  expect refusal(header) == "there are no targets"
+  expect refusal("name,ra,priority\n") == "line 1: there's no column called dec"
+  expect refusal("{header}a,1,2,3\n\na,4,5,6\n") == "line 4: a is already on line 2"
+  expect refusal("{header} ,1,2,3\n") == "line 2: the name is blank"
+  expect refusal("{header}\"a\nb\",1,2,3\n") == "line 2: the name has a control character"
+  expect refusal("{header}a,361,2,3\n") == "line 2: ra must be 0 to 360 degrees, or HH:MM:SS"
+  expect refusal("{header}a,1,nan,3\n") == "line 2: dec must be -90 to 90 degrees, or DD:MM:SS"
+  expect refusal("{header}a,1,2,-1\n") == "line 2: priority must be from 0 to 1,000,000,000"
+  expect refusal("{header}a,1,2,high\n") == "line 2: priority: must be a whole number"
+  expect refusal("{header}a,1,2\n")
+    == "line 2: a row has a different number of cells than the header"
+  expect refusal("name,ra,dec\na,1,2\n") == "line 2: priority: there's no column with this name"
+}
+
+test "a damaged list is read or refused, and never panics" (position: u16, new_byte: u8?) {
+  var input = copy "{header}a,03:32:28.1,-00:48:00,5\n\"b\",53.1,-27.8,1\n".bytes
+  index = Int(position) % input.size
+  if new_byte is some(byte) { input[index] = byte } else { input.truncate(index) }
+  expect not refusal(input.utf8_lossy()).is_empty()
+}
