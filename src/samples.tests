@@ -1,6 +1,9 @@
 // Small values that several modules' tests share.
+import ./catalog { Entry }
 import ./geometry { Extent, Point }
 import ./instrument { Instrument, Priority, Role, Source }
+import ./plan { Field }
+import ./sky { Pointing, Position }
 
 // Two targets clash if they're less than 42 apart in x, and less than 12 apart in y.
 pub const toy = Instrument {
@@ -15,3 +18,13 @@ pub const toy = Instrument {
 
 pub fn source(role: Role, x: Int, y: Int) -> Source { Source { role, place: Point { x, y } } }
 pub fn target(priority: Priority, x: Int, y: Int) -> Source { source(:target(priority), x, y) }
+
+// An entry that lands at (x, y) microns in a toy field at rotation 0.
+pub fn entry(name: Str, role: Role, x: Int, y: Int) -> Entry {
+  Entry { name, role, position: Position { ra: 10.0 - F64(x) / 1e4, dec: F64(y) / 1e4 } }
+}
+
+pub fn toy_field(entries: [Entry]) -> Field {
+  pointing = Pointing { center: Position { ra: 10.0, dec: 0.0 }, scale: 360.0 }
+  Field { instrument: toy, pointing, entries }
+}

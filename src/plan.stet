@@ -1,0 +1,78 @@
+// Tries each rotation, and keeps the mask with the highest total priority.
+import ./catalog { Entry }
+import ./instrument { Instrument, Source }
+import ./mask { Mask, Unusable, lay_out, stars_allow_a_mask }
+import ./search
+import ./sky { Pointing, Rotation }
+
+// All that decides a mask, apart from the rotation.
+pub data Field { instrument: Instrument, pointing: Pointing, entries: List<Entry> }
+
+pub data Score { total: Int, slits: Int, is_best: Bool }
+pub type Verdict = usable(Score) | unusable(Unusable)
+pub data Trial { rotation: Rotation, verdict: Verdict }
+
+// The mask's sources are the field's entries, in the same order.
+pub data Plan { rotation: Rotation, mask: Mask, trials: List<Trial> }
+
+// Each rotation failed, because of the required stars.
+pub data NoMask { trials: List<Trial> }
+
+pub fn Field.sources(self, rotation: Rotation) -> List<Source> {
+  claim result.size == @entries.size
+  claim every i, entry in @entries {
+    result[i].role == entry.role and result[i].place == @pointing.place(entry.position, rotation)
+  }
+
+  @entries.map(entry => Source {
+    role: entry.role,
+    place: @pointing.place(entry.position, rotation),
+  })
+}
+
+pub fn Field.mask_at(self, rotation: Rotation) -> Mask {
+  claim if succeeds { result.is_right_for(@instrument, @sources(rotation)) }
+  claim fails == not stars_allow_a_mask(@instrument, @sources(rotation))
+
+  lay_out(@instrument, @sources(rotation), search.usual_effort)
+}
+
+// Of rotations that tie, the first one wins.
+pub fn make(field: Field, rotations: [Rotation]) -> Plan {
+  claim if succeeds { rotations.has(result.rotation) }
+  claim if succeeds { field.mask_at(result.rotation) == result.mask }
+  claim if succeeds {
+    result.mask.is_right_for(field.instrument, field.sources(result.rotation))
+  }
+
+  claim if succeeds {
+    every rotation in rotations {
+      if field.mask_at(rotation) returns other { other.total() <= result.mask.total() }
+    }
+  }
+
+  claim fails == every rotation in rotations {
+    not stars_allow_a_mask(field.instrument, field.sources(rotation))
+  }
+
+  var best: (Rotation, Mask)? = none, trials = List<Trial>()
+  for rotation in rotations {
+    tried = field.mask_at(rotation) catch reason {
+      trials.push(Trial { rotation, verdict: :unusable(reason) })
+      continue
+    }
+
+    score = Score { total: tried.total(), slits: tried.slit_count(), is_best: tried.is_best }
+    trials.push(Trial { rotation, verdict: :usable(score) })
+    if best is some((_, leader)) and leader.total() >= score.total { continue }
+    best = (rotation, tried)
+  }
+
+  (rotation, winner) = best else fail NoMask { trials }
+  Plan { rotation, mask: winner, trials }
+}
+
+// Whether the search ruled out a higher total at every rotation.
+pub fn Plan.is_best(self) -> Bool {
+  @trials.all(trial => if trial.verdict is :usable(score) { score.is_best } else { true })
+}
