@@ -1,0 +1,168 @@
+// The numbered target table, and the words that the command and the drawings share with it.
+import unicode
+import ./geometry { Extent, millimeters }
+import ./instrument { Misfit }
+import ./mask { Outcome, Unusable }
+import ./plan { Field, Plan, Trial }
+import ./sky { Rotation }
+
+// The number that people see for the hole at this position in a mask.
+pub fn hole_number(at: Size) -> Int { at + 1 }
+
+pub fn degrees(rotation: Rotation) -> Text { "{rotation.text().without_trailing_zeros()}°" }
+
+// In millimeters, with no more places than it needs.
+pub fn mm(microns: Int) -> Text { "{millimeters(microns).text().without_trailing_zeros()}" }
+
+pub fn dimensions(extent: Extent) -> Text { "{mm(extent.width)} x {mm(extent.height)} mm" }
+
+// What was chosen, in a line.
+pub fn headline(field: Field, made: Plan) -> Text {
+  targets = field.entries.count(entry => entry.role is :target(_))
+  slits = made.mask.slit_count()
+  stars = made.mask.holes.size - slits
+  "Rotation {degrees(made.rotation)}: {slits} of {targets.with_noun("target", "targets")}, "
+    + "total priority {made.mask.total()}, {stars.with_noun("alignment star", "alignment stars")}"
+}
+
+pub fn summary(field: Field, made: Plan) -> Text {
+  tried = made.trials.size.with_noun("rotation", "rotations")
+  certainty = if made.is_best() {
+    "No mask at the {tried} tried has a higher total."
+  } else {
+    "This is the best found at the {tried} tried. The field was too crowded to rule out a better one."
+  }
+
+  "{headline(field, made)}\n{certainty}\n"
+}
+
+pub fn full_text(field: Field, made: Plan) -> Text {
+  sections = [
+    summary(field, made),
+    setup_table(field),
+    target_table(field, made),
+    star_table(field, made),
+    rotation_table(field, made.trials, made.rotation),
+  ]
+  sections.join("\n")
+}
+
+fn setup_table(field: Field) -> Text {
+  spectrograph = field.instrument
+  rows: List<List<Text>> = [
+    ["Center", "{field.pointing.center} (RA,Dec in degrees)"],
+    ["Scale", "{field.pointing.scale} arcsec/mm"],
+    ["Plate", "{dimensions(spectrograph.plate)}, with a margin of {mm(spectrograph.margin)} mm"],
+    ["Detector", dimensions(spectrograph.detector)],
+    ["Slits", dimensions(spectrograph.slit)],
+    ["Star holes", "{mm(spectrograph.star_box)} mm square"],
+    [
+      "Stripes",
+      "{mm(spectrograph.stripe_length)} mm long, at least {mm(spectrograph.gap)} mm apart",
+    ],
+  ]
+  unicode.format_table(rows, [])
+}
+
+// The entries that the target table lists, or else the star table. Those with a hole come first, by
+// number, and the rest follow from the highest priority down.
+fn listed(field: Field, outcomes: [Outcome], are_targets: Bool) -> List<Size> {
+  require outcomes.size == field.entries.size
+  claim every index, entry in field.entries {
+    result.count_of(index) == if (entry.role is :target(_)) == are_targets { 1 } else { 0 }
+  }
+
+  var indexes = List<Size>()
+  for index, entry in field.entries {
+    invariant every other, its_entry in field.entries {
+      indexes.count_of(other)
+        == if other < index and (its_entry.role is :target(_)) == are_targets { 1 } else { 0 }
+    }
+
+    if (entry.role is :target(_)) == are_targets { indexes.push(index) }
+  }
+
+  indexes.sorted_by(index => match outcomes[index] {
+    :cut(at) => (0, at)
+    :blocked_by(_) | :misfit(_) => (1, -field.entries[index].role.priority())
+  })
+}
+
+fn target_table(field: Field, made: Plan) -> Text {
+  entry_table(field, made, ["Slit", "Target", "Priority"], listed(field, made.mask.outcomes, true))
+}
+
+fn star_table(field: Field, made: Plan) -> Text {
+  entry_table(field, made, ["Hole", "Star", "Required"], listed(field, made.mask.outcomes, false))
+}
+
+fn entry_table(field: Field, made: Plan, headings: List<Text>, indexes: [Size]) -> Text {
+  rows = [headings + ["RA", "Dec", "x mm", "y mm", "Left out because"]]
+    + indexes.map(index => entry_row(field, made, index))
+  unicode.format_table(rows, [:right, :left, :right, :right, :right, :right, :right])
+}
+
+fn entry_row(field: Field, made: Plan, index: Size) -> List<Text> {
+  entry = field.entries[index]
+  rank: Text = match entry.role {
+    :target(priority) => "{priority}"
+    :required_star => "yes"
+    :spare_star => "no"
+  }
+
+  about: List<Text> = [
+    entry.name,
+    rank,
+    entry.position.ra.to_fixed(6),
+    entry.position.dec.to_fixed(6),
+  ]
+  match made.mask.outcomes[index] {
+    :cut(at) => {
+      center = made.mask.holes[at].center
+      ["{hole_number(at)}"] + about + [millimeters(center.x).text(), millimeters(center.y).text()]
+    }
+    :blocked_by(at) => left_out_row(about, "stripe too close to {hole_name(field, made, at)}")
+    :misfit(reason) => left_out_row(about, misfit_words(reason))
+  }
+}
+
+fn left_out_row(about: List<Text>, reason: Str) -> List<Text> { ["-"] + about + ["", "", reason] }
+
+pub fn hole_name(field: Field, made: Plan, at: Size) -> Text {
+  hole = made.mask.holes[at]
+  kind = if hole.role is :target(_) { "slit" } else { "star hole" }
+  "{kind} {hole_number(at)} ({field.entries[hole.source].name})"
+}
+
+table misfit_words(reason: Misfit) -> Str {
+  :off_plate    => "off the usable plate"
+  :off_detector => "runs off the detector"
+}
+
+pub fn rotation_table(field: Field, trials: [Trial], chosen: Rotation?) -> Text {
+  var rows: List<List<Text>> = [["Rotation", "Slits", "Total", "Note"]]
+  for trial in trials {
+    rotation = degrees(trial.rotation)
+    rows.push(match trial.verdict {
+      :unusable(reason) => [rotation, "-", "-", unusable_words(field, reason)]
+      :usable(score) => {
+        var notes = List<Text>()
+        if chosen == trial.rotation { notes.push("chosen") }
+        if not score.is_best { notes.push("crowded, so a higher total may exist") }
+        [rotation, "{score.slits}", "{score.total}", notes.join("; ")]
+      }
+    })
+  }
+
+  unicode.format_table(rows, [:right, :right, :right])
+}
+
+fn unusable_words(field: Field, reason: Unusable) -> Text {
+  match reason {
+    :star_misfit(star, misfit) => "required star {field.entries[star].name}: {misfit_words(misfit)}"
+    :stars_clash(first, second) => {
+      names = "{field.entries[first].name} and {field.entries[second].name}"
+      "required stars {names}: stripes too close"
+    }
+  }
+}
