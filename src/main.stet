@@ -7,6 +7,7 @@ import system
 import ./catalog { BadList, Entry }
 import ./options { Options }
 import ./plan { Field }
+import ./plate
 import ./report
 import ./sky
 
@@ -54,7 +55,10 @@ fn run(given: Options) {
     fail Failure.no_mask(report.rotation_table(field, refusal.trials, none))
   }
 
-  sheets = [Sheet { name: "table.txt", text: report.full_text(field, made) }]
+  sheets = [
+    Sheet { name: "table.txt", text: report.full_text(field, made) },
+    Sheet { name: "plate.svg", text: plate.draw(field, made) },
+  ]
   save(sheets, given.out.path(), given.targets.path(), given.stars.path()) catch io.Error(e) {
     fail Failure.not_saved("the sheets weren't all saved: {e.unquoted()}")
   }

@@ -1,0 +1,95 @@
+// Draws the plate at full size. The group "cut" has its outline and holes, and nothing else.
+import markup
+import ./drawing { Page, label, line }
+import ./plan { Field, Plan }
+import ./report { dimensions, hole_number, mm }
+
+// Sizes on paper, in microns. The default plate fits on A4 or Letter.
+const border = 10_000
+const caption_height = 34_000
+const least_caption_width = 160_000
+const largest_number = 2_400
+const ruler_length = 50_000
+
+const ink = "#1d4e89"
+
+pub fn draw(field: Field, made: Plan) -> Text {
+  plate = field.instrument.plate_rect()
+  page = Page {
+    left: plate.left - border,
+    right: max(plate.right, plate.left + least_caption_width) + border,
+    bottom: plate.bottom - caption_height,
+    top: plate.top + border,
+  }
+
+  holes = made.mask.holes.map(hole => drawing.rect(hole.opening))
+  body: Html = """
+    <g id="notes" fill="{ink}">
+    {margin_guide(field)}
+    {numbers(field, made)}
+    {caption(field, made, page)}
+    </g>
+    <g id="cut">
+    <g id="outline" fill="none" stroke="black" stroke-width="0.1">{drawing.rect(plate)}</g>
+    <g id="holes" fill="black">
+    {holes}</g>
+    </g>
+    """
+  drawing.document(page, "{mm(page.width())}mm", "{mm(page.height())}mm", "Slit mask plate", body)
+}
+
+fn margin_guide(field: Field) -> Html {
+  plate = field.instrument.plate_rect()
+  margin = field.instrument.margin
+  guide = drawing.box(
+    plate.left + margin,
+    plate.top - margin,
+    field.instrument.plate.width - 2 * margin,
+    field.instrument.plate.height - 2 * margin,
+  )
+  """
+    <g fill="none" stroke="{ink}" stroke-width="0.08" stroke-dasharray="1 1.5">{guide}</g>
+    <g text-anchor="middle">{label(0, plate.top + border / 2, 3_000, "TOP")}</g>
+    """
+}
+
+// Each number lies along its own hole's stripe, where there's no other hole. Stars also get a name.
+fn numbers(field: Field, made: Plan) -> Html {
+  size = min(field.instrument.slit.height, largest_number)
+  var on_right = List<Html>(), on_left = List<Html>()
+  for at, hole in made.mask.holes {
+    name = field.entries[hole.source].name
+    words = if hole.role is :target(_) { "{hole_number(at)}" } else { "{hole_number(at)} ({name})" }
+    if hole.center.x <= 0 {
+      on_right.push(label(hole.opening.right + size / 3, hole.center.y, size, words))
+    } else {
+      on_left.push(label(hole.opening.left - size / 3, hole.center.y, size, words))
+    }
+  }
+
+  """
+    <g>{on_right}</g><g text-anchor="end">{on_left}</g>
+    """
+}
+
+fn caption(field: Field, made: Plan, page: Page) -> Html {
+  left = page.left + border
+  top = page.bottom + caption_height
+  setup = "Center {field.pointing.center} · {field.pointing.scale} arcsec/mm · "
+    + "plate {dimensions(field.instrument.plate)} · as seen on the sky"
+
+  ruler_y = top - 22_000
+  var ruler: List<Html> = [line(left, ruler_y, left + ruler_length, ruler_y)]
+  for offset in 0..=ruler_length by 10_000 {
+    ruler.push(line(left + offset, ruler_y, left + offset, ruler_y + 2_000))
+  }
+
+  advice = "At full size, this ruler is {mm(ruler_length)} mm long."
+  """
+    <g font-weight="bold">{label(left, top - 8_000, 3_200, report.headline(field, made))}</g>
+    {label(left, top - 14_000, 2_700, setup)}
+    <g stroke="{ink}" stroke-width="0.15">{ruler}</g>
+    {label(left + ruler_length + 3_000, ruler_y + 1_000, 2_700, advice)}
+    {drawing.compass(page.right - border - 8_000, top - 18_000, 11_000, made.rotation, ink)}
+    """
+}

@@ -1,0 +1,36 @@
+import ./samples { entry, toy_field }
+import ./sky { Rotation }
+
+fn drawn(rotation: Rotation) -> Text {
+  field = toy_field([
+    entry("a", :target(2), 10, 20),
+    entry("blocked", :target(1), 12, 22),
+    entry("<guide> & co", :required_star, -20, -10),
+  ])
+  draw(field, plan.make(field, [rotation]))
+}
+
+test "one unit of the drawing is one millimeter on paper" {
+  expect drawn(0).contains(`width="180mm" height="44.1mm" viewBox="-10.06 -10.05 180 44.1"`)
+}
+
+test "the cut is the outline and the holes, with north up" {
+  expect drawn(0).ends_with("""
+    <g id="cut">
+    <g id="outline" fill="none" stroke="black" stroke-width="0.1"><rect x="-0.06" y="-0.05" width="0.12" height="0.1"/>
+    </g>
+    <g id="holes" fill="black">
+    <rect x="0.009" y="-0.025" width="0.002" height="0.01"/>
+    <rect x="-0.023" y="0.007" width="0.006" height="0.006"/>
+    </g>
+    </g>
+    </svg>
+
+    """)
+}
+
+test "the holes turn with the rotation" {
+  expect drawn(90).contains(`<rect x="0.019" y="0.005" width="0.002" height="0.01"/>`)
+}
+
+expect drawn(0).contains(">2 (&lt;guide&gt; &amp; co)</text>")
