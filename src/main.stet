@@ -8,6 +8,7 @@ import ./catalog { BadList, Entry }
 import ./options { Options }
 import ./plan { Field }
 import ./plate
+import ./preview
 import ./report
 import ./sky
 
@@ -57,6 +58,7 @@ fn run(given: Options) {
 
   sheets = [
     Sheet { name: "table.txt", text: report.full_text(field, made) },
+    Sheet { name: "stripes.svg", text: preview.draw(field, made) },
     Sheet { name: "plate.svg", text: plate.draw(field, made) },
   ]
   save(sheets, given.out.path(), given.targets.path(), given.stars.path()) catch io.Error(e) {

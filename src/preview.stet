@@ -1,0 +1,136 @@
+// Draws the stripes as they'll lie on the detector, with a mark for each target that was left out.
+import markup
+import ./drawing { Page, box, label }
+import ./instrument { Hole }
+import ./plan { Field, Plan }
+import ./report { dimensions, hole_number, mm }
+
+const paper = "#0d1321"
+const ink = "#dfe6f2"
+const faint = "#8291ad"
+const star_color = "#e9e2cf"
+
+const spectrum: Html = """
+  <linearGradient id="spectrum">
+  <stop offset="0" stop-color="#8f6bff"/><stop offset="0.2" stop-color="#4b9bff"/>
+  <stop offset="0.4" stop-color="#3fd6b0"/><stop offset="0.6" stop-color="#d9e65a"/>
+  <stop offset="0.8" stop-color="#ffa347"/><stop offset="1" stop-color="#f0524f"/>
+  </linearGradient>
+  """
+
+// `view` has both the plate and the detector in it. The lettering is measured in `unit`, so that it
+// looks the same for an instrument of any size.
+data Layout { view: Page, unit: Int }
+
+fn layout_of(field: Field) -> Layout {
+  plate = field.instrument.plate_rect()
+  detector = field.instrument.detector_rect()
+  view = Page {
+    left: min(plate.left, detector.left),
+    right: max(plate.right, detector.right),
+    bottom: min(plate.bottom, detector.bottom),
+    top: max(plate.top, detector.top),
+  }
+
+  Layout { view, unit: max(view.width(), view.height()).ceil_div(200) }
+}
+
+pub fn draw(field: Field, made: Plan) -> Text {
+  layout = layout_of(field)
+  unit = layout.unit
+  page = Page {
+    left: -108 * unit,
+    right: 108 * unit,
+    bottom: layout.view.bottom - 14 * unit,
+    top: layout.view.top + 22 * unit,
+  }
+
+  detector = drawing.rect(field.instrument.detector_rect())
+  slits = made.mask.holes.filter(hole => hole.role is :target(_))
+  stars = made.mask.holes.filter(hole => hole.role is not :target(_))
+  body: Html = """
+    <defs>{spectrum}<clipPath id="on-detector">{detector}</clipPath></defs>
+    <g fill="{paper}">{drawing.background(page)}</g>
+    <g id="detector" fill="black" stroke="{faint}" stroke-width="{mm(unit / 5)}">{detector}</g>
+    <g fill="none" stroke="{faint}" stroke-width="{mm(unit / 6)}" stroke-dasharray="{mm(unit)}">
+    {drawing.rect(field.instrument.plate_rect())}</g>
+    <g id="target-stripes" fill="url(#spectrum)">
+    {stripes(slits)}</g>
+    <g id="star-stripes" fill="{star_color}" clip-path="url(#on-detector)">
+    {stripes(stars)}</g>
+    <g fill="black">{made.mask.holes.map(hole => drawing.rect(hole.opening))}</g>
+    <g id="left-out">
+    {left_out(field, made, layout)}</g>
+    <g fill="black">{names(field, made, unit)}</g>
+    {heading(field, made, layout)}
+    {legend(layout)}
+    """
+  drawing.document(page, "1296", "{page.height() * 6 / unit}", "Stripes on the detector", body)
+}
+
+fn stripes(holes: [Hole]) -> List<Html> { holes.map(hole => drawing.rect(hole.stripe)) }
+
+fn names(field: Field, made: Plan, unit: Int) -> List<Html> {
+  var labels = List<Html>()
+  for at, hole in made.mask.holes {
+    size = min((hole.stripe.top - hole.stripe.bottom) * 85 / 100, 3 * unit)
+    full = "{hole_number(at)} · {field.entries[hole.source].name}"
+
+    // A character is about 0.6 of its size wide. The table has any name that doesn't fit here.
+    has_room = (full.char_count() + 1) * size * 6 / 10 <= hole.stripe.right - hole.opening.right
+    words = if has_room { full } else { "{hole_number(at)}" }
+    labels.push(label(hole.opening.right + size / 2, hole.center.y, size, words))
+  }
+
+  labels
+}
+
+fn left_out(field: Field, made: Plan, layout: Layout) -> List<Html> {
+  view = layout.view
+  radius = min(layout.unit / 2, field.instrument.slit.height / 5)
+  var marks = List<Html>()
+  for index, source in field.sources(made.rotation) {
+    if source.role is not :target(_) or made.mask.outcomes[index] is :cut(_) { continue }
+    place = source.place else continue
+    if view.left <= place.x <= view.right and view.bottom <= place.y <= view.top {
+      marks.push(dot(place.x, place.y, radius))
+    }
+  }
+
+  marks
+}
+
+fn dot(x: Int, y: Int, radius: Int) -> Html {
+  """
+    <circle cx="{mm(x)}" cy="{mm(-y)}" r="{mm(radius)}" fill="white" stroke="{faint}" stroke-width="{mm(radius / 3)}"/>
+
+    """
+}
+
+fn heading(field: Field, made: Plan, layout: Layout) -> Html {
+  unit = layout.unit
+  top = layout.view.top
+  sizes = "Detector {dimensions(field.instrument.detector)} (solid) · "
+    + "plate {dimensions(field.instrument.plate)} (dashed) · "
+    + "stripes {mm(field.instrument.stripe_length)} mm long"
+  """
+    <g fill="{ink}">{label(-100 * unit, top + 13 * unit, 4 * unit, report.headline(field, made))}</g>
+    <g fill="{faint}">{label(-100 * unit, top + 7 * unit, 3 * unit, sizes)}</g>
+    {drawing.compass(92 * unit, top + 11 * unit, 10 * unit, made.rotation, ink)}
+    """
+}
+
+fn legend(layout: Layout) -> Html {
+  unit = layout.unit
+  y = layout.view.bottom - 7 * unit
+  """
+    <g fill="url(#spectrum)">{box(-100 * unit, y + unit, 14 * unit, 2 * unit)}</g>
+    <g fill="{star_color}">{box(-40 * unit, y + unit, 14 * unit, 2 * unit)}</g>
+    {dot(20 * unit, y, unit / 2)}
+    <g fill="{faint}">
+    {label(-84 * unit, y, 3 * unit, "target, with its slit in black")}
+    {label(-24 * unit, y, 3 * unit, "alignment star")}
+    {label(23 * unit, y, 3 * unit, "target that was left out")}
+    </g>
+    """
+}

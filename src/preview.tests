@@ -1,0 +1,26 @@
+import ./samples { entry, toy_field }
+
+// What's inside the group with this id, in the preview of a small field.
+fn group(id: Str) -> Text {
+  field = toy_field([
+    entry("a", :target(2), 10, 20),
+    entry("blocked", :target(1), 12, 22),
+    entry("out of view", :target(1), 500, 0),
+    entry("guide", :required_star, -20, -10),
+  ])
+  svg = draw(field, plan.make(field, [0]))
+  (_, some(from_id)) = svg.cut_text("id=\"{id}\"") else panic("there's no such group")
+  (_, some(inside)) = from_id.cut('>') else panic("the tag isn't closed")
+  inside.cut_text("</g>").0.trim()
+}
+
+test "each stripe is drawn where the mask has it" {
+  expect group("detector") == `<rect x="-0.07" y="-0.04" width="0.14" height="0.08"/>`
+  expect group("target-stripes") == `<rect x="-0.01" y="-0.025" width="0.04" height="0.01"/>`
+  expect group("star-stripes") == `<rect x="-0.04" y="0.007" width="0.04" height="0.006"/>`
+}
+
+test "a target that was left out is marked, if it's in view" {
+  expect group("left-out").count("<circle") == 1
+  expect group("left-out").contains(`cx="0.012" cy="-0.022"`)
+}
