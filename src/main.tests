@@ -1,4 +1,5 @@
 // These tests run the real main on a simulated machine.
+import system { FakeDisk }
 import server/scenarios { CommandResult, check_concurrent, read_file, run_command, write_file }
 
 // At 3.6 arcseconds per millimeter, 0.001 degrees is 1 mm. The targets lie in a row from east to
@@ -93,4 +94,27 @@ test "a list is never overwritten" with scenarios {
 
 test "two runs at once act as if one ran after the other" with scenarios {
   with_tool(() => check_concurrent("{usual} --rotations 0", "{usual} --rotations 90"))
+}
+
+const sheet_names: List<Text> = ["table.txt", "stripes.svg", "plate.svg"]
+
+// Saves sheets that all have this text, and returns whether that worked.
+fn try_to_save(text: Str) -> Bool {
+  sheets = sheet_names.map(name => Sheet { name, text })
+  save(sheets, "mask", "targets.csv", "stars.csv") catch _ { return false }
+  true
+}
+
+test "a power cut or a failing disk never mixes two masks' sheets"
+    with Fs, Disk, FileInfo, FileControl = FakeDisk.new() {
+  expect try_to_save("old")
+  changes = each(0..30)
+  is_power_cut = each(false, true)
+  if is_power_cut { Disk.power_loss_after = changes } else { Fs.failing_changes = [changes] }
+  is_saved = try_to_save("new")
+  if is_power_cut { Disk.restart(each(0..6)) }
+
+  left = sheet_names.filter_map(name => Fs.files.get("mask/{name}").map(it => it.utf8_lossy()))
+  expect left.all(text => text == "old") or left.all(text => text == "new")
+  if is_saved { expect left == ["new", "new", "new"] }
 }
