@@ -1,7 +1,7 @@
 // Lays out the mask for one rotation. The search only suggests targets, and `offer` decides, so no
 // rule here depends on the search being right.
 import ./geometry { share_no_point }
-import ./instrument { Hole, Instrument, Misfit, Source }
+import ./instrument { Hole, Instrument, Misfit, Role, Source }
 import ./search
 import ./sweep { Candidate, Spacing }
 
@@ -89,8 +89,16 @@ pub fn lay_out(instrument: Instrument, sources: [Source], effort: Int) -> Mask {
   for candidate in choice.chosen { offer(instrument, sources, candidate.source, edit holes) }
   for index in by_preference(sources) { offer(instrument, sources, index, edit holes) }
 
-  holes.sort_by(hole => (hole.role is not :target(_), -hole.center.y, hole.center.x))
+  holes.sort_by(hole => (numbering_group(hole.role), -hole.center.y, hole.center.x))
   Mask { outcomes: explain_all(instrument, sources, holes), holes, is_best: choice.is_best }
+}
+
+// A source that's left out blames the first hole that it clashes with. Spare stars come last, since
+// they're never what kept a target out.
+table numbering_group(role: Role) -> Int {
+  :target(_)     => 0
+  :required_star => 1
+  :spare_star    => 2
 }
 
 // Each required star fits, and no two of them clash.

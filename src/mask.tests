@@ -30,6 +30,11 @@ test "a spare star gives way to any target, and one of priority 0 still fills a 
   expect mask.outcomes == [:blocked_by(0), :cut(1), :cut(0)]
 }
 
+test "a target blames the required star that kept it out, and not a spare that took its room" {
+  mask = toy_mask([source(:spare_star, 0, 8), target(1, 0, 0), source(:required_star, 0, -8)])
+  expect mask.outcomes == [:cut(1), :blocked_by(0), :cut(0)]
+}
+
 test "of two targets at one place with one priority, just one gets a slit" {
   expect toy_mask([target(4, 0, 0), target(4, 0, 0)]).outcomes == [:cut(0), :blocked_by(0)]
 }
