@@ -21,3 +21,18 @@
 5. Every target is listed exactly once, with its slit number or a true reason why it was left out.
 6. The plate is drawn at full size, with each hole where its object's light falls.
 7. The plate, the preview and the table in a folder all describe the same mask.
+
+## Other rules that a user would notice
+
+- Of rotations with the same total, the first in the list wins. One that's listed twice is tried once.
+- A stripe is centered on its hole, runs across the plate, and is as tall as the hole.
+- Without `--center`, the plate points at the median of the targets, at every rotation.
+- Slits are numbered from the top of the plate down. The required stars' holes follow, and then the spares'.
+- A target of priority 0 adds nothing to the total, but gets a slit if there's room.
+- A mask on which no target fits is still saved, and its table says why.
+- One bad row, a name that's used twice in a list, or a list with no targets refuses the whole run.
+  The list of stars may be just a header. Other columns are ignored.
+- A run that's refused leaves the folder's earlier sheets alone. One that fails while saving may
+  leave some sheets missing. Neither list is ever overwritten.
+- Places and sizes are rounded to a micron. To keep the arithmetic in range, a length can be at most
+  a kilometer, and a priority at most a billion.
