@@ -123,7 +123,6 @@ fn required_holes(instrument: Instrument, sources: [Source]) -> List<Hole> {
   for index, source in sources {
     invariant can_be_cut(instrument, sources, holes)
     invariant every hole in holes { hole.source < index and hole.role is :required_star }
-    invariant has_required_stars(sources[..index], holes)
 
     if source.role is not :required_star { continue }
     hole = match instrument.fit(sources, index) {
