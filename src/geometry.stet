@@ -17,10 +17,16 @@ pub data Rect { left: Int, right: Int, bottom: Int, top: Int }
 
 pub const origin = Point { x: 0, y: 0 }
 
+// The rectangle has this size and this center. An odd micron goes to the right, or to the top.
+pub spec fn Rect.is_around(self, center: Point, width: Int, height: Int) -> Bool {
+  @right - @left == width
+    and @top - @bottom == height
+    and 0 <= @left + @right - 2 * center.x <= 1
+    and 0 <= @bottom + @top - 2 * center.y <= 1
+}
+
 pub fn Rect.around(center: Point, extent: Extent) -> Rect {
-  claim result.right - result.left == extent.width, result.top - result.bottom == extent.height
-  claim 0 <= result.left + result.right - 2 * center.x <= 1
-  claim 0 <= result.bottom + result.top - 2 * center.y <= 1
+  claim result.is_around(center, extent.width, extent.height)
 
   left = center.x - extent.width / 2
   bottom = center.y - extent.height / 2
@@ -35,6 +41,13 @@ pub spec fn share_no_point(a: Rect, b: Rect) -> Bool {
   every x: Int, y: Int { not (covers(a, x, y) and covers(b, x, y)) }
 }
 
+// There are at least `gap` microns between any point of one rectangle and any point of the other.
+pub spec fn keep_a_gap(a: Rect, b: Rect, gap: Int) -> Bool {
+  every ax: Int, ay: Int, bx: Int, by: Int {
+    if covers(a, ax, ay) and covers(b, bx, by) { (ax - bx).abs() > gap or (ay - by).abs() > gap }
+  }
+}
+
 // Whether `inner` is inside this rectangle, and at least `margin` from each of its edges.
 pub fn Rect.holds(self, inner: Rect, margin: Int = 0) -> Bool {
   claim if result and margin >= 0 {
@@ -43,6 +56,13 @@ pub fn Rect.holds(self, inner: Rect, margin: Int = 0) -> Bool {
     }
   }
 
+  claim result == every x: Int, y: Int {
+    if covers(inner, x, y) {
+      @left + margin <= x < @right - margin and @bottom + margin <= y < @top - margin
+    }
+  }
+
+  prove covers(inner, inner.left, inner.bottom) and covers(inner, inner.right - 1, inner.top - 1)
   inner.left - @left >= margin
     and @right - inner.right >= margin
     and inner.bottom - @bottom >= margin
@@ -52,7 +72,13 @@ pub fn Rect.holds(self, inner: Rect, margin: Int = 0) -> Bool {
 // Whether a clear band at least `gap` wide, level or upright, runs between the two rectangles.
 pub fn are_apart(a: Rect, b: Rect, gap: Length) -> Bool {
   claim if result { share_no_point(a, b) }
+  claim result == keep_a_gap(a, b, gap)
 
+  // These are the two points that are nearest to each other.
+  spec ax = min(max(b.left, a.left), a.right - 1)
+  spec ay = min(max(b.bottom, a.bottom), a.top - 1)
+  prove covers(a, ax, ay)
+  prove covers(b, min(max(ax, b.left), b.right - 1), min(max(ay, b.bottom), b.top - 1))
   b.left - a.right >= gap
     or a.left - b.right >= gap
     or b.bottom - a.top >= gap

@@ -30,17 +30,35 @@ pub fn Role.priority(self) -> Priority {
   if self is :target(priority) { priority } else { 0 }
 }
 
-pub fn Instrument.plate_rect(self) -> Rect { Rect.around(origin, @plate) }
-pub fn Instrument.detector_rect(self) -> Rect { Rect.around(origin, @detector) }
+pub fn Instrument.plate_rect(self) -> Rect {
+  claim result.is_around(origin, @plate.width, @plate.height)
+
+  Rect.around(origin, @plate)
+}
+
+pub fn Instrument.detector_rect(self) -> Rect {
+  claim result.is_around(origin, @detector.width, @detector.height)
+
+  Rect.around(origin, @detector)
+}
 
 // Returns the hole that `sources[index]` would get if it were alone, or why it can't have one.
 pub fn Instrument.fit(self, sources: [Source], index: Size) -> Fit {
   require index < sources.size
   claim if result is :fits(hole) {
-    hole.source == index
-      and hole.role == sources[index].role
-      and sources[index].place == hole.center
-      and @is_sound(hole)
+    hole.source == index and hole.is_for(sources) and @is_sound(hole)
+  }
+
+  // A source is only refused if its hole breaks a rule, and the reason names that rule.
+  claim if sources[index].place is none { result == :misfit(:off_plate) }
+  claim every hole: Hole {
+    if hole.source == index and hole.is_for(sources) and @is_in_shape(hole) {
+      match result {
+        :fits(fitting) => fitting == hole
+        :misfit(:off_plate) => not @is_on_plate(hole)
+        :misfit(:off_detector) => @is_on_plate(hole) and not @is_recorded(hole)
+      }
+    }
   }
 
   role = sources[index].role
@@ -56,15 +74,42 @@ pub fn Instrument.fit(self, sources: [Source], index: Size) -> Fit {
   :fits(Hole { source: index, role, center, opening, stripe })
 }
 
-// The hole is on the plate, its stripe has the full length, and the detector sees what it needs to.
+// The hole is of its source's kind, and its center is where that source's light falls.
+pub spec fn Hole.is_for(self, sources: [Source]) -> Bool {
+  @source < sources.size and @role == sources[@source].role and sources[@source].place == @center
+}
+
+// All that's asked of one hole.
 pub spec fn Instrument.is_sound(self, hole: Hole) -> Bool {
-  @plate_rect().holds(hole.opening, @margin)
-    and hole.stripe.right - hole.stripe.left == @stripe_length
+  @is_in_shape(hole)
     and hole.stripe.holds(hole.opening)
-    and @detector_rect().holds(if hole.role is :target(_) { hole.stripe } else { hole.opening })
+    and @is_on_plate(hole)
+    and @is_recorded(hole)
+}
+
+// The opening and the stripe both lie around the hole's center, and have the sizes that were given.
+spec fn Instrument.is_in_shape(self, hole: Hole) -> Bool {
+  (width, height) = match hole.role {
+    :target(_) => (@slit.width, @slit.height)
+    :required_star | :spare_star => (@star_box, @star_box)
+  }
+
+  hole.opening.is_around(hole.center, width, height)
+    and hole.stripe.is_around(hole.center, @stripe_length, height)
+}
+
+spec fn Instrument.is_on_plate(self, hole: Hole) -> Bool {
+  @plate_rect().holds(hole.opening, @margin)
+}
+
+// The detector sees a target's whole stripe, or a star's hole.
+spec fn Instrument.is_recorded(self, hole: Hole) -> Bool {
+  @detector_rect().holds(if hole.role is :target(_) { hole.stripe } else { hole.opening })
 }
 
 // Whether the two holes are too close to be on one mask.
 pub fn Instrument.clash(self, a: Hole, b: Hole) -> Bool {
+  claim result == not geometry.keep_a_gap(a.stripe, b.stripe, @gap)
+
   not geometry.are_apart(a.stripe, b.stripe, @gap)
 }

@@ -1,6 +1,6 @@
 // Lays out the mask for one rotation. The search only suggests targets, and `offer` decides, so no
 // rule here depends on the search being right.
-import ./geometry { share_no_point }
+import ./geometry { keep_a_gap, share_no_point }
 import ./instrument { Hole, Instrument, Misfit, Role, Source }
 import ./search
 import ./sweep { Candidate, Spacing }
@@ -68,13 +68,11 @@ pub spec fn Mask.is_right_for(self, instrument: Instrument, sources: [Source]) -
 // What a right mask means to the astronomer, in terms that don't rely on `fit` or `clash`.
 pub proof fn spoils_no_spectrum(mask: Mask, instrument: Instrument, sources: [Source]) {
   require mask.is_right_for(instrument, sources)
-  claim every hole in mask.holes {
-    instrument.is_sound(hole) and sources[hole.source].place == hole.center
-  }
-
+  claim every hole in mask.holes { hole.is_for(sources) and instrument.is_sound(hole) }
   claim every i in 0..mask.holes.size, j in 0..i {
     share_no_point(mask.holes[i].stripe, mask.holes[j].stripe)
       and share_no_point(mask.holes[i].opening, mask.holes[j].opening)
+      and keep_a_gap(mask.holes[i].stripe, mask.holes[j].stripe, instrument.gap)
       and mask.holes[i].source != mask.holes[j].source
   }
 }
