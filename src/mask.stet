@@ -81,6 +81,7 @@ pub proof fn spoils_no_spectrum(mask: Mask, instrument: Instrument, sources: [So
 pub fn lay_out(instrument: Instrument, sources: [Source], effort: Int) -> Mask {
   claim if succeeds { result.is_right_for(instrument, sources) }
   claim fails == not stars_allow_a_mask(instrument, sources)
+  claim if fails Unusable(reason) { reason.is_true_of(instrument, sources) }
 
   var holes = required_holes(instrument, sources)
   choice = search.choose(candidates(instrument, sources, holes), spacing(instrument), effort)
@@ -112,10 +113,26 @@ pub spec fn stars_allow_a_mask(instrument: Instrument, sources: [Source]) -> Boo
   }
 }
 
+// The stars that are blamed are required ones, and do have that fault.
+pub spec fn Unusable.is_true_of(self, instrument: Instrument, sources: [Source]) -> Bool {
+  match self {
+    :star_misfit(star, reason) => star < sources.size
+      and sources[star].role is :required_star
+      and instrument.fit(sources, star) == :misfit(reason)
+    :stars_clash(first, second) => first < second < sources.size
+      and sources[first].role is :required_star
+      and sources[second].role is :required_star
+      and instrument.fit(sources, first) is :fits(one)
+      and instrument.fit(sources, second) is :fits(other)
+      and instrument.clash(one, other)
+  }
+}
+
 fn required_holes(instrument: Instrument, sources: [Source]) -> List<Hole> {
   claim if succeeds { can_be_cut(instrument, sources, result) }
   claim if succeeds { has_required_stars(sources, result) }
   claim fails == not stars_allow_a_mask(instrument, sources)
+  claim if fails Unusable(reason) { reason.is_true_of(instrument, sources) }
 
   var holes = List<Hole>()
   for index, source in sources {

@@ -33,11 +33,28 @@ pub fn Field.sources(self, rotation: Rotation) -> List<Source> {
 pub fn Field.mask_at(self, rotation: Rotation) -> Mask {
   claim if succeeds { result.is_right_for(@instrument, @sources(rotation)) }
   claim fails == not stars_allow_a_mask(@instrument, @sources(rotation))
+  claim if fails Unusable(reason) { reason.is_true_of(@instrument, @sources(rotation)) }
 
   lay_out(@instrument, @sources(rotation), search.usual_effort)
 }
 
-// Of rotations that tie, the first one wins.
+// The trial has the score of the mask at its rotation, or a true reason why there's none.
+spec fn Trial.is_true_of(self, field: Field) -> Bool {
+  match @verdict {
+    :usable(score) => field.mask_at(@rotation) returns made
+      and score.total == made.total()
+      and score.slits == made.slit_count()
+      and score.is_best == made.is_best
+    :unusable(reason) => reason.is_true_of(field.instrument, field.sources(@rotation))
+  }
+}
+
+// There's one true trial for each rotation, in the same order.
+spec fn tell_of(trials: [Trial], field: Field, rotations: [Rotation]) -> Bool {
+  trials.size == rotations.size
+    and every i, trial in trials { trial.rotation == rotations[i] and trial.is_true_of(field) }
+}
+
 pub fn make(field: Field, rotations: [Rotation]) -> Plan {
   claim if succeeds { rotations.has(result.rotation) }
   claim if succeeds { field.mask_at(result.rotation) == result.mask }
@@ -53,6 +70,18 @@ pub fn make(field: Field, rotations: [Rotation]) -> Plan {
 
   claim fails == every rotation in rotations {
     not stars_allow_a_mask(field.instrument, field.sources(rotation))
+  }
+
+  claim if succeeds { tell_of(result.trials, field, rotations) }
+  claim if fails NoMask { trials } { tell_of(trials, field, rotations) }
+
+  // Of rotations that tie, the first one wins.
+  claim if succeeds {
+    every i, rotation in rotations {
+      if not rotations[..=i].has(result.rotation) and field.mask_at(rotation) returns earlier {
+        earlier.total() < result.mask.total()
+      }
+    }
   }
 
   var best: (Rotation, Mask)? = none, trials = List<Trial>()
