@@ -3,6 +3,8 @@
 // A line sweeps up the detector. Of the stripes chosen so far, only those that the line has just
 // passed can still block another. So among the selections that agree on those, only the best needs
 // to be kept. There are few when a few stripes fit side by side, and very many when lots do.
+part proofs/sweep
+
 import ./geometry { Point }
 import ./instrument { Priority }
 
@@ -15,9 +17,22 @@ pub fn Spacing.clash(self, a: Candidate, b: Candidate) -> Bool {
   (a.center.x - b.center.x).abs() < @x and (a.center.y - b.center.y).abs() < @y
 }
 
+pub spec fn worth(chosen: [Candidate]) -> Int { chosen.sum(one => one.priority) }
+
+// Each is one of the candidates, and no two clash. So none is there twice.
+pub spec fn Spacing.allows(self, chosen: [Candidate], candidates: [Candidate]) -> Bool {
+  (every one in chosen { candidates.has(one) })
+    and every i in 0..chosen.size, j in 0..i { not @clash(chosen[i], chosen[j]) }
+}
+
 // A selection is a chain of links from its highest candidate downward. Chains share their tails.
 data Link { candidate: Size, below: Size? }
-data Selection { total: Int, top: Size? }
+
+data Selection {
+  total: Int,
+  top: Size?,
+  members: ProofOnly<List<Size>> = proof_only([]),  // the candidates on its chain
+}
 
 type Sweep {
   candidates: [Candidate],  // from the bottom up
@@ -32,9 +47,13 @@ type Sweep {
 
 // Returns a best set, or none if finding it would mean looking at more than `effort` selections.
 pub fn best_set(candidates: [Candidate], spacing: Spacing, effort: Int) -> List<Candidate>? {
+  claim if result is some(chosen) { spacing.allows(chosen, candidates) }
+
   rising = candidates.sorted_by(candidate => candidate.center.y)
   var sweep = Sweep { candidates: rising, spacing }, effort_left = effort
   for next in 0..rising.size {
+    invariant sweep.candidates == rising, sweep.spacing == spacing, sweep.is_valid(next)
+
     sweep.move_to(next)
     effort_left -= sweep.selections.size
     if effort_left < 0 { return none }
@@ -46,6 +65,9 @@ pub fn best_set(candidates: [Candidate], spacing: Spacing, effort: Int) -> List<
 
 // Moves the line up to a candidate, and keeps the best of the selections that now look alike.
 fn Sweep.move_to(edit self, next: Size) {
+  proved require next < @candidates.size, @is_valid(next)
+  claim @candidates == old @candidates, @spacing == old @spacing, @is_valid(next)
+
   reach = @candidates[next].center.y - @spacing.y
   first_near = @candidates.partition_point(candidate => candidate.center.y <= reach)
   if first_near == @first_near { return }
@@ -54,6 +76,9 @@ fn Sweep.move_to(edit self, next: Size) {
   // The first selection blocks nothing, so another is only worth keeping if its total is higher.
   var last_kept = 0
   for at in 1..@selections.size {
+    invariant last_kept < at, @selections.size == old @selections.size
+    invariant every one in @selections { @has_valid(one, next) }
+
     selection = @selections[at]
     if selection.total <= @selections[0].total { continue }
     if not @look_alike(selection, @selections[last_kept]) {
@@ -69,12 +94,23 @@ fn Sweep.move_to(edit self, next: Size) {
 
 // For each selection that has room for the candidate, adds one that includes it.
 fn Sweep.offer(edit self, next: Size) {
+  proved require next < @candidates.size, @is_valid(next)
+  claim @candidates == old @candidates, @spacing == old @spacing, @is_valid(next + 1)
+
   candidate = @candidates[next]
   count = @selections.size
   for at in 0..count {
+    invariant @selections.size >= count, @selections[..count] == old @selections
+    invariant every one in @selections { @has_valid(one, next + 1) }
+
     selection = @selections[at]
     if @blocks(selection, candidate) { continue }
-    @selections.push(Selection { total: selection.total + candidate.priority, top: @links.size })
+    @selections.push(Selection {
+      total: selection.total + candidate.priority,
+      top: @links.size,
+      members: proof_only([next] + selection.members),
+    })
+
     @links.push(Link { candidate: next, below: selection.top })
   }
 }
@@ -96,19 +132,39 @@ fn Sweep.look_alike(self, a: Selection, b: Selection) -> Bool {
 }
 
 fn Sweep.blocks(self, selection: Selection, candidate: Candidate) -> Bool {
+  proved require @has_valid(selection, @candidates.size)
+  claim result == any member in selection.members {
+    member >= @first_near and @spacing.clash(@candidates[member], candidate)
+  }
+
   var at = selection.top
+  spec var passed = 0
   while @near_link(at) is some(link) {
+    invariant 0 <= passed <= selection.members.size
+    invariant is_chain(@links, at, selection.members[passed..])
+    invariant every i in 0..passed {
+      not @spacing.clash(@candidates[selection.members[i]], candidate)
+    }
+
     if @spacing.clash(@candidates[link.candidate], candidate) { return true }
     at = link.below
+    spec passed += 1
   }
 
   false
 }
 
 fn Sweep.best(self) -> List<Candidate> {
+  proved require @is_valid(@candidates.size)
+  claim @spacing.allows(result, @candidates)
+
   winner = @selections.max_by(selection => selection.total) else panic("one is always kept")
   var chosen = List<Candidate>(), at = winner.top
   while at is some(link) {
+    invariant chosen.size <= winner.members.size
+    invariant is_chain(@links, at, winner.members[chosen.size..])
+    invariant every i, one in chosen { one == @candidates[winner.members[i]] }
+
     chosen.push(@candidates[@links[link].candidate])
     at = @links[link].below
   }
