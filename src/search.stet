@@ -10,6 +10,10 @@ pub data Choice { chosen: List<Candidate>, is_best: Bool }
 
 // Returns candidates that don't clash, which are worth at least as much as taking them by priority.
 pub fn choose(candidates: [Candidate], spacing: Spacing, effort: Int) -> Choice {
+  claim if result.is_best {
+    spacing.allows(result.chosen, candidates) and spacing.none_beats(result.chosen, candidates)
+  }
+
   if sweep.best_set(candidates, spacing, effort) is some(chosen) {
     return Choice { chosen, is_best: true }
   }

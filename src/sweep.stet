@@ -25,6 +25,13 @@ pub spec fn Spacing.allows(self, chosen: [Candidate], candidates: [Candidate]) -
     and every i in 0..chosen.size, j in 0..i { not @clash(chosen[i], chosen[j]) }
 }
 
+// No set that's allowed is worth more.
+pub spec fn Spacing.none_beats(self, chosen: [Candidate], candidates: [Candidate]) -> Bool {
+  every rival: List<Candidate> {
+    if @allows(rival, candidates) { worth(rival) <= worth(chosen) }
+  }
+}
+
 // A selection is a chain of links from its highest candidate downward. Chains share their tails.
 data Link { candidate: Size, below: Size? }
 
@@ -48,16 +55,22 @@ type Sweep {
 // Returns a best set, or none if finding it would mean looking at more than `effort` selections.
 pub fn best_set(candidates: [Candidate], spacing: Spacing, effort: Int) -> List<Candidate>? {
   claim if result is some(chosen) { spacing.allows(chosen, candidates) }
+  claim if result is some(chosen) { spacing.none_beats(chosen, candidates) }
 
   rising = candidates.sorted_by(candidate => candidate.center.y)
   var sweep = Sweep { candidates: rising, spacing }, effort_left = effort
   for next in 0..rising.size {
     invariant sweep.candidates == rising, sweep.spacing == spacing, sweep.is_valid(next)
+    invariant sweep.matches_every_rival(next)
 
+    spec before_move = sweep
     sweep.move_to(next)
+    proof moving_loses_no_match(before_move, sweep, next)
     effort_left -= sweep.selections.size
     if effort_left < 0 { return none }
+    spec before_offer = sweep
     sweep.offer(next)
+    proof offering_matches_new_rivals(before_offer, sweep, next)
   }
 
   sweep.best()
@@ -67,6 +80,7 @@ pub fn best_set(candidates: [Candidate], spacing: Spacing, effort: Int) -> List<
 fn Sweep.move_to(edit self, next: Size) {
   proved require next < @candidates.size, @is_valid(next)
   claim @candidates == old @candidates, @spacing == old @spacing, @is_valid(next)
+  claim @is_thinned_from(old self)
 
   reach = @candidates[next].center.y - @spacing.y
   first_near = @candidates.partition_point(candidate => candidate.center.y <= reach)
@@ -78,6 +92,10 @@ fn Sweep.move_to(edit self, next: Size) {
   for at in 1..@selections.size {
     invariant last_kept < at, @selections.size == old @selections.size
     invariant every one in @selections { @has_valid(one, next) }
+    invariant @selections[at..] == (old @selections)[at..], @blocks_nothing(@selections[0])
+    invariant every seen in 0..at {
+      any kept in 0..=last_kept { @is_as_good(@selections[kept], (old @selections)[seen]) }
+    }
 
     selection = @selections[at]
     if selection.total <= @selections[0].total { continue }
@@ -96,12 +114,18 @@ fn Sweep.move_to(edit self, next: Size) {
 fn Sweep.offer(edit self, next: Size) {
   proved require next < @candidates.size, @is_valid(next)
   claim @candidates == old @candidates, @spacing == old @spacing, @is_valid(next + 1)
+  claim @is_grown_from(old self, next)
 
   candidate = @candidates[next]
   count = @selections.size
   for at in 0..count {
     invariant @selections.size >= count, @selections[..count] == old @selections
     invariant every one in @selections { @has_valid(one, next + 1) }
+    invariant every seen in 0..at {
+      if not @is_in_the_way(@selections[seen], candidate) {
+        any grown in @selections { @adds(grown, @selections[seen], next) }
+      }
+    }
 
     selection = @selections[at]
     if @blocks(selection, candidate) { continue }
@@ -122,8 +146,17 @@ fn Sweep.near_link(self, at: Size?) -> Link? {
 }
 
 fn Sweep.look_alike(self, a: Selection, b: Selection) -> Bool {
+  proved require @has_valid(a, @candidates.size), @has_valid(b, @candidates.size)
+  claim if result { @blocks_no_more(a, b) and @blocks_no_more(b, a) }
+
   var in_a = @near_link(a.top), in_b = @near_link(b.top)
+  spec var passed = 0
   while in_a is some(one) and in_b is some(other) and one.candidate == other.candidate {
+    invariant 0 <= passed <= min(a.members.size, b.members.size)
+    invariant every i in 0..passed { a.members[i] == b.members[i] }
+    invariant @leads(in_a, a.members[passed..]), @leads(in_b, b.members[passed..])
+
+    spec passed += 1
     in_a = @near_link(one.below)
     in_b = @near_link(other.below)
   }
@@ -133,9 +166,7 @@ fn Sweep.look_alike(self, a: Selection, b: Selection) -> Bool {
 
 fn Sweep.blocks(self, selection: Selection, candidate: Candidate) -> Bool {
   proved require @has_valid(selection, @candidates.size)
-  claim result == any member in selection.members {
-    member >= @first_near and @spacing.clash(@candidates[member], candidate)
-  }
+  claim result == @is_in_the_way(selection, candidate)
 
   var at = selection.top
   spec var passed = 0
@@ -157,6 +188,7 @@ fn Sweep.blocks(self, selection: Selection, candidate: Candidate) -> Bool {
 fn Sweep.best(self) -> List<Candidate> {
   proved require @is_valid(@candidates.size)
   claim @spacing.allows(result, @candidates)
+  claim every selection in @selections { selection.total <= worth(result) }
 
   winner = @selections.max_by(selection => selection.total) else panic("one is always kept")
   var chosen = List<Candidate>(), at = winner.top
@@ -164,6 +196,8 @@ fn Sweep.best(self) -> List<Candidate> {
     invariant chosen.size <= winner.members.size
     invariant is_chain(@links, at, winner.members[chosen.size..])
     invariant every i, one in chosen { one == @candidates[winner.members[i]] }
+    invariant worth(chosen) + priority_of(winner.members[chosen.size..], @candidates)
+      == winner.total
 
     chosen.push(@candidates[@links[link].candidate])
     at = @links[link].below
