@@ -1,9 +1,11 @@
 // Lays out the mask for one rotation. The search only suggests targets, and `offer` decides, so no
 // rule here depends on the search being right.
+part proofs/mask
+
 import ./geometry { keep_a_gap, share_no_point }
 import ./instrument { Hole, Instrument, Misfit, Role, Source }
 import ./search
-import ./sweep { Candidate, Spacing }
+import ./sweep { Candidate, Spacing, worth }
 
 // What became of a source. The numbers are positions in the mask's holes.
 pub type Outcome = cut(Size) | blocked_by(Size) | misfit(Misfit)
@@ -17,7 +19,16 @@ pub data Mask {
 // Why there's no mask at a rotation. The numbers are positions in the sources.
 pub type Unusable = star_misfit(Size, Misfit) | stars_clash(Size, Size)
 
-pub fn Mask.total(self) -> Int { @holes.sum(hole => hole.role.priority()) }
+pub spec fn total_of(holes: [Hole]) -> Int {
+  holes.sum(hole => if hole.role is :target(priority) { priority } else { 0 })
+}
+
+pub fn Mask.total(self) -> Int {
+  claim result == total_of(@holes)
+
+  @holes.sum(hole => hole.role.priority())
+}
+
 pub fn Mask.slit_count(self) -> Int { @holes.count(hole => hole.role is :target(_)) }
 
 // Each hole is the one that its source should have, and no two clash.
@@ -65,14 +76,29 @@ pub spec fn Mask.is_right_for(self, instrument: Instrument, sources: [Source]) -
     }
 }
 
-// What a right mask means to the astronomer, in terms that don't rely on `fit` or `clash`.
+// What the astronomer asks of any mask, in terms that don't rely on `fit` or `clash`.
+pub spec fn keeps_the_rules(instrument: Instrument, sources: [Source], holes: [Hole]) -> Bool {
+  (every hole in holes { hole.is_for(sources) and instrument.is_sound(hole) })
+    and has_required_stars(sources, holes)
+    and every i in 0..holes.size, j in 0..i {
+      keep_a_gap(holes[i].stripe, holes[j].stripe, instrument.gap)
+    }
+}
+
+// No holes that keep the rules add up to more than `total`, whoever chooses them.
+pub spec fn is_unbeaten(total: Int, instrument: Instrument, sources: [Source]) -> Bool {
+  every rival: List<Hole> {
+    if keeps_the_rules(instrument, sources, rival) { total_of(rival) <= total }
+  }
+}
+
+// What a right mask means to the astronomer.
 pub proof fn spoils_no_spectrum(mask: Mask, instrument: Instrument, sources: [Source]) {
   require mask.is_right_for(instrument, sources)
-  claim every hole in mask.holes { hole.is_for(sources) and instrument.is_sound(hole) }
+  claim keeps_the_rules(instrument, sources, mask.holes)
   claim every i in 0..mask.holes.size, j in 0..i {
     share_no_point(mask.holes[i].stripe, mask.holes[j].stripe)
       and share_no_point(mask.holes[i].opening, mask.holes[j].opening)
-      and keep_a_gap(mask.holes[i].stripe, mask.holes[j].stripe, instrument.gap)
       and mask.holes[i].source != mask.holes[j].source
   }
 }
@@ -82,14 +108,20 @@ pub fn lay_out(instrument: Instrument, sources: [Source], effort: Int) -> Mask {
   claim if succeeds { result.is_right_for(instrument, sources) }
   claim fails == not stars_allow_a_mask(instrument, sources)
   claim if fails Unusable(reason) { reason.is_true_of(instrument, sources) }
+  claim if succeeds and result.is_best { is_unbeaten(total_of(result.holes), instrument, sources) }
 
   var holes = required_holes(instrument, sources)
-  choice = search.choose(candidates(instrument, sources, holes), spacing(instrument), effort)
-  for candidate in choice.chosen { offer(instrument, sources, candidate.source, edit holes) }
-  for index in by_preference(sources) { offer(instrument, sources, index, edit holes) }
+  is_best = add_targets(instrument, sources, effort, edit holes)
+  spec chosen_total = total_of(holes)
+  for index in by_preference(sources) {
+    invariant can_be_cut(instrument, sources, holes), has_required_stars(sources, holes)
+    invariant total_of(holes) >= chosen_total
+
+    offer(instrument, sources, index, edit holes)
+  }
 
   holes.sort_by(hole => (numbering_group(hole.role), -hole.center.y, hole.center.x))
-  Mask { outcomes: explain_all(instrument, sources, holes), holes, is_best: choice.is_best }
+  Mask { outcomes: explain_all(instrument, sources, holes), holes, is_best }
 }
 
 // A source that's left out blames the first hole that it clashes with. Spare stars come last, since
@@ -131,6 +163,7 @@ pub spec fn Unusable.is_true_of(self, instrument: Instrument, sources: [Source])
 fn required_holes(instrument: Instrument, sources: [Source]) -> List<Hole> {
   claim if succeeds { can_be_cut(instrument, sources, result) }
   claim if succeeds { has_required_stars(sources, result) }
+  claim if succeeds { result.all(hole => hole.role is :required_star) }
   claim fails == not stars_allow_a_mask(instrument, sources)
   claim if fails Unusable(reason) { reason.is_true_of(instrument, sources) }
 
@@ -155,10 +188,49 @@ fn required_holes(instrument: Instrument, sources: [Source]) -> List<Hole> {
   holes
 }
 
+// Adds the targets that the search suggests. Returns whether it ruled out a higher total.
+fn add_targets(
+  instrument: Instrument,
+  sources: [Source],
+  effort: Int,
+  edit holes: List<Hole>,
+) -> Bool {
+  proved require can_be_cut(instrument, sources, holes), has_required_stars(sources, holes)
+  proved require holes.all(hole => hole.role is :required_star)
+  claim can_be_cut(instrument, sources, holes), has_required_stars(sources, holes)
+  claim if result { is_unbeaten(total_of(holes), instrument, sources) }
+
+  spec stars = holes
+  found = candidates(instrument, sources, holes)
+  choice = search.choose(found, spacing(instrument), effort)
+  for at, candidate in choice.chosen {
+    invariant can_be_cut(instrument, sources, holes), has_required_stars(sources, holes)
+
+    // None of a best choice is turned down.
+    invariant if choice.is_best {
+      total_of(holes) >= worth(choice.chosen[..at]) and every hole in holes {
+        stars.has(hole) or any earlier in 0..at { stands_for(choice.chosen[earlier], hole) }
+      }
+    }
+
+    offer(instrument, sources, candidate.source, edit holes)
+  }
+
+  proof if choice.is_best {
+    best_choice_is_unbeaten(instrument, sources, stars, found, choice.chosen)
+  }
+
+  choice.is_best
+}
+
 // The targets that fit, and are clear of the holes so far.
 fn candidates(instrument: Instrument, sources: [Source], holes: [Hole]) -> List<Candidate> {
+  claim are_the_candidates(result, instrument, sources, holes, sources.size)
+
   var found = List<Candidate>()
   for index, source in sources {
+    invariant are_the_candidates(found, instrument, sources, holes, index)
+
     :target(priority) = source.role else continue
     :fits(hole) = instrument.fit(sources, index) else continue
     if not holes.any(other => instrument.clash(hole, other)) {
@@ -170,6 +242,16 @@ fn candidates(instrument: Instrument, sources: [Source], holes: [Hole]) -> List<
 }
 
 fn spacing(instrument: Instrument) -> Spacing {
+  // The search and the mask agree on which targets clash, whether the sizes are odd or even.
+  claim every a: Hole, b: Hole, one: Candidate, other: Candidate {
+    if instrument.is_sound(a)
+        and instrument.is_sound(b)
+        and stands_for(one, a)
+        and stands_for(other, b) {
+      result.clash(one, other) == instrument.clash(a, b)
+    }
+  }
+
   Spacing {
     x: instrument.stripe_length + instrument.gap,
     y: instrument.slit.height + instrument.gap,
@@ -186,6 +268,12 @@ fn by_preference(sources: [Source]) -> List<Size> {
 fn offer(instrument: Instrument, sources: [Source], index: Size, edit holes: List<Hole>) {
   proved require can_be_cut(instrument, sources, holes), has_required_stars(sources, holes)
   claim can_be_cut(instrument, sources, holes), has_required_stars(sources, holes)
+  claim if instrument.fit(sources, index) is :fits(wanted)
+      and is_clear(instrument, wanted, old holes) {
+    holes == old holes + [wanted]
+  } else {
+    holes == old holes
+  }
 
   :fits(hole) = instrument.fit(sources, index) else return
   if not holes.any(other => instrument.clash(hole, other)) { holes.push(hole) }
