@@ -92,6 +92,18 @@ pub spec fn is_unbeaten(total: Int, instrument: Instrument, sources: [Source]) -
   }
 }
 
+// A rotation is only given up if nobody could make a mask for it.
+pub proof fn no_mask_without_its_stars(instrument: Instrument, sources: [Source]) {
+  require not stars_allow_a_mask(instrument, sources)
+  claim every holes: List<Hole> { not keeps_the_rules(instrument, sources, holes) }
+
+  prove every holes: List<Hole> {
+    if keeps_the_rules(instrument, sources, holes) { stars_allow_a_mask(instrument, sources) }
+  } by {
+    rules_leave_no_other_holes(instrument, sources, holes)
+  }
+}
+
 // What a right mask means to the astronomer.
 pub proof fn spoils_no_spectrum(mask: Mask, instrument: Instrument, sources: [Source]) {
   require mask.is_right_for(instrument, sources)

@@ -1,7 +1,9 @@
 // Tries each rotation, and keeps the mask with the highest total priority.
 import ./catalog { Entry }
-import ./instrument { Instrument, Source }
-import ./mask { Mask, Unusable, lay_out, stars_allow_a_mask }
+import ./instrument { Hole, Instrument, Source }
+import ./mask {
+  Mask, Unusable, is_unbeaten, keeps_the_rules, lay_out, stars_allow_a_mask, total_of,
+}
 import ./search
 import ./sky { Pointing, Rotation }
 
@@ -34,6 +36,9 @@ pub fn Field.mask_at(self, rotation: Rotation) -> Mask {
   claim if succeeds { result.is_right_for(@instrument, @sources(rotation)) }
   claim fails == not stars_allow_a_mask(@instrument, @sources(rotation))
   claim if fails Unusable(reason) { reason.is_true_of(@instrument, @sources(rotation)) }
+  claim if succeeds and result.is_best {
+    is_unbeaten(total_of(result.holes), @instrument, @sources(rotation))
+  }
 
   lay_out(@instrument, @sources(rotation), search.usual_effort)
 }
@@ -49,10 +54,22 @@ spec fn Trial.is_true_of(self, field: Field) -> Bool {
   }
 }
 
+// Unless it's marked as crowded, no mask at the trial's rotation does better than it says.
+spec fn Trial.is_unbeaten_in(self, field: Field) -> Bool {
+  match @verdict {
+    :usable(score) =>
+      not score.is_best or is_unbeaten(score.total, field.instrument, field.sources(@rotation))
+    :unusable(_) => every holes: List<Hole> {
+      not keeps_the_rules(field.instrument, field.sources(@rotation), holes)
+    }
+  }
+}
+
 // There's one true trial for each rotation, in the same order.
 spec fn tell_of(trials: [Trial], field: Field, rotations: [Rotation]) -> Bool {
-  trials.size == rotations.size
-    and every i, trial in trials { trial.rotation == rotations[i] and trial.is_true_of(field) }
+  trials.size == rotations.size and every i, trial in trials {
+    trial.rotation == rotations[i] and trial.is_true_of(field) and trial.is_unbeaten_in(field)
+  }
 }
 
 pub fn make(field: Field, rotations: [Rotation]) -> Plan {
@@ -65,6 +82,13 @@ pub fn make(field: Field, rotations: [Rotation]) -> Plan {
   claim if succeeds {
     every rotation in rotations {
       if field.mask_at(rotation) returns other { other.total() <= result.mask.total() }
+    }
+  }
+
+  // This is what the user is told: "No mask at the rotations tried has a higher total."
+  claim if succeeds and result.is_best() {
+    every rotation in rotations {
+      is_unbeaten(total_of(result.mask.holes), field.instrument, field.sources(rotation))
     }
   }
 
@@ -85,8 +109,16 @@ pub fn make(field: Field, rotations: [Rotation]) -> Plan {
   }
 
   var best: (Rotation, Mask)? = none, trials = List<Trial>()
-  for rotation in rotations {
+  for at, rotation in rotations {
+    invariant tell_of(trials, field, rotations[..at])
+    invariant every trial in trials {
+      if trial.verdict is :usable(score) {
+        best is some((_, leader)) and score.total <= total_of(leader.holes)
+      }
+    }
+
     tried = field.mask_at(rotation) catch reason {
+      proof mask.no_mask_without_its_stars(field.instrument, field.sources(rotation))
       trials.push(Trial { rotation, verdict: :unusable(reason) })
       continue
     }
