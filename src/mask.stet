@@ -49,6 +49,22 @@ spec fn has_required_stars(sources: [Source], holes: [Hole]) -> Bool {
   }
 }
 
+// A spare star only gets the room that the targets left, so it's never what keeps one out.
+spec fn keeps_out(instrument: Instrument, hole: Hole, wanted: Hole) -> Bool {
+  instrument.clash(wanted, hole) and not (wanted.role is :target(_) and hole.role is :spare_star)
+}
+
+// The slits go from the top down. The required stars' holes follow, and then the spares'.
+spec fn are_in_order(holes: [Hole]) -> Bool {
+  every later in 0..holes.size, earlier in 0..later {
+    match (holes[earlier].role, holes[later].role) {
+      (:target(_), :target(_)) => holes[earlier].center.y >= holes[later].center.y
+      (_, :target(_)) | (:spare_star, :required_star) => false
+      else => true
+    }
+  }
+}
+
 spec fn is_true(
   outcome: Outcome,
   instrument: Instrument,
@@ -62,7 +78,7 @@ spec fn is_true(
     :blocked_by(at) => at < holes.size
       and (every hole in holes { hole.source != index })
       and instrument.fit(sources, index) is :fits(wanted)
-      and instrument.clash(wanted, holes[at])
+      and keeps_out(instrument, holes[at], wanted)
   }
 }
 
@@ -70,6 +86,7 @@ spec fn is_true(
 pub spec fn Mask.is_right_for(self, instrument: Instrument, sources: [Source]) -> Bool {
   can_be_cut(instrument, sources, @holes)
     and has_required_stars(sources, @holes)
+    and are_in_order(@holes)
     and @outcomes.size == sources.size
     and every index in 0..sources.size {
       is_true(@outcomes[index], instrument, sources, index, @holes)
@@ -124,14 +141,7 @@ pub fn lay_out(instrument: Instrument, sources: [Source], effort: Int) -> Mask {
 
   var holes = required_holes(instrument, sources)
   is_best = add_targets(instrument, sources, effort, edit holes)
-  spec chosen_total = total_of(holes)
-  for index in by_preference(sources) {
-    invariant can_be_cut(instrument, sources, holes), has_required_stars(sources, holes)
-    invariant total_of(holes) >= chosen_total
-
-    offer(instrument, sources, index, edit holes)
-  }
-
+  fill_gaps(instrument, sources, edit holes)
   holes.sort_by(hole => (numbering_group(hole.role), -hole.center.y, hole.center.x))
   Mask { outcomes: explain_all(instrument, sources, holes), holes, is_best }
 }
@@ -210,6 +220,7 @@ fn add_targets(
   proved require can_be_cut(instrument, sources, holes), has_required_stars(sources, holes)
   proved require holes.all(hole => hole.role is :required_star)
   claim can_be_cut(instrument, sources, holes), has_required_stars(sources, holes)
+  claim has_no_spare(holes)
   claim if result { is_unbeaten(total_of(holes), instrument, sources) }
 
   spec stars = holes
@@ -217,6 +228,7 @@ fn add_targets(
   choice = search.choose(found, spacing(instrument), effort)
   for at, candidate in choice.chosen {
     invariant can_be_cut(instrument, sources, holes), has_required_stars(sources, holes)
+    invariant has_no_spare(holes)
 
     // None of a best choice is turned down.
     invariant if choice.is_best {
@@ -270,8 +282,33 @@ fn spacing(instrument: Instrument) -> Spacing {
   }
 }
 
+// Gives a hole to each source that still has room.
+fn fill_gaps(instrument: Instrument, sources: [Source], edit holes: List<Hole>) {
+  proved require can_be_cut(instrument, sources, holes), has_required_stars(sources, holes)
+  proved require has_no_spare(holes)
+  claim can_be_cut(instrument, sources, holes), has_required_stars(sources, holes)
+  claim total_of(holes) >= total_of(old holes)
+  claim every index in 0..sources.size { is_settled(instrument, sources, index, holes) }
+
+  order = by_preference(sources)
+  for at, index in order {
+    invariant can_be_cut(instrument, sources, holes), has_required_stars(sources, holes)
+    invariant total_of(holes) >= total_of(old holes)
+    invariant every done in 0..at { is_settled(instrument, sources, order[done], holes) }
+    invariant if at < order.size and sources[order[at]].role is :target(_) { has_no_spare(holes) }
+
+    offer(instrument, sources, index, edit holes)
+  }
+}
+
 // The positions of all the sources: the targets from the highest priority down, and then the stars.
 fn by_preference(sources: [Source]) -> List<Size> {
+  claim every index in result { index < sources.size }
+  claim every index in 0..sources.size { result.has(index) }
+  claim every at in 1..result.size {
+    if sources[result[at]].role is :target(_) { sources[result[at - 1]].role is :target(_) }
+  }
+
   positions: List<Size> = List.filled_by(sources.size, index => index)
   positions.sorted_by(at => (sources[at].role is not :target(_), -sources[at].role.priority()))
 }
@@ -292,6 +329,8 @@ fn offer(instrument: Instrument, sources: [Source], index: Size, edit holes: Lis
 }
 
 fn explain_all(instrument: Instrument, sources: [Source], holes: [Hole]) -> List<Outcome> {
+  proved require are_in_order(holes)
+  proved require every index in 0..sources.size { is_settled(instrument, sources, index, holes) }
   claim result.size == sources.size
   claim every index in 0..sources.size { is_true(result[index], instrument, sources, index, holes) }
 
@@ -299,7 +338,9 @@ fn explain_all(instrument: Instrument, sources: [Source], holes: [Hole]) -> List
 }
 
 fn explain(instrument: Instrument, sources: [Source], index: Size, holes: [Hole]) -> Outcome {
+  proved require are_in_order(holes), is_settled(instrument, sources, index, holes)
   claim is_true(result, instrument, sources, index, holes)
+  claim never panics
 
   match instrument.fit(sources, index) {
     :misfit(reason) => :misfit(reason)

@@ -10,6 +10,7 @@ pub data Choice { chosen: List<Candidate>, is_best: Bool }
 
 // Returns candidates that don't clash, which are worth at least as much as taking them by priority.
 pub fn choose(candidates: [Candidate], spacing: Spacing, effort: Int) -> Choice {
+  claim every one in result.chosen { candidates.has(one) }
   claim if result.is_best {
     spacing.allows(result.chosen, candidates) and spacing.none_beats(result.chosen, candidates)
   }

@@ -1,8 +1,19 @@
-// Why the best set of candidates makes the best mask.
+// What holds while a mask is laid out, and why the best set of candidates makes the best mask.
 part of mask
 
 spec fn is_clear(instrument: Instrument, hole: Hole, holes: [Hole]) -> Bool {
   every other in holes { not instrument.clash(hole, other) }
+}
+
+spec fn has_no_spare(holes: [Hole]) -> Bool { holes.all(hole => hole.role is not :spare_star) }
+
+// There's no room to add the source. A hole that it has already counts, since it clashes with
+// itself.
+spec fn is_settled(instrument: Instrument, sources: [Source], index: Size, holes: [Hole]) -> Bool {
+  index < sources.size and match instrument.fit(sources, index) {
+    :fits(wanted) => any hole in holes { keeps_out(instrument, hole, wanted) }
+    :misfit(_) => true
+  }
 }
 
 spec fn as_candidate(hole: Hole) -> Candidate {
