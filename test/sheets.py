@@ -1,16 +1,49 @@
 #!/usr/bin/env python3
 """Runs the built program on whole fields, and checks the rules on the three files that it saves.
 
-Nothing here comes from the program's code. Positions are worked out again, with vectors.
+Nothing here comes from the program's code. Positions are worked out again, with vectors. Lengths
+are in microns, and a rectangle is (left, right, bottom, top), with y up.
 """
+import collections
+import dataclasses
+import itertools
 import math
 import os
 import random
+import re
+import shutil
+import statistics
 import subprocess
 import xml.etree.ElementTree as xml
 
-SCALE = 2.9
-ROUNDING = 0.0011  # The program rounds a center, and half of an odd size, to a micron.
+SVG = "{http://www.w3.org/2000/svg}"
+OFF_PLATE = "off the usable plate"
+OFF_DETECTOR = "runs off the detector"
+TOO_CLOSE = r"stripe too close to (.*) (\d+) \((.*)\)"
+
+# `rank` is a target's priority, or "yes" or "no" for whether a star is required.
+Entry = collections.namedtuple("Entry", "ra dec rank")
+Hole = collections.namedtuple("Hole", "center opening stripe misfit")
+
+
+@dataclasses.dataclass
+class Setup:
+    """The defaults are the program's, at this scale. `options` tells it about any other sizes."""
+    stripe: int
+    scale: float = 2.9
+    plate: tuple = (160_000, 160_000)
+    margin: int = 5_000
+    detector: tuple = (220_000, 150_000)
+    slit: tuple = (345, 2_759)
+    star_box: int = 1_379
+    gap: int = 300
+    rotations: tuple = tuple(range(0, 180, 5))
+    center: tuple = None
+    options: str = ""
+
+
+def is_target(entry):
+    return isinstance(entry.rank, int)
 
 
 def direction(ra, dec):
@@ -22,100 +55,265 @@ def dot(a, b):
     return sum(p * q for p, q in zip(a, b))
 
 
-def on_plate(position, center, rotation):
-    """Returns millimeters to the right of the plate's center, and above it."""
-    toward = direction(*position)
-    east = dot(toward, direction(center[0] + 90, 0))
-    north = dot(toward, direction(center[0], center[1] + 90))
-    distance = math.degrees(math.hypot(east, north) / dot(toward, direction(*center))) * 3600 / SCALE
+def middle(targets):
+    x, y, z = map(statistics.median, zip(*(direction(it.ra, it.dec) for it in targets)))
+    ra, dec = math.degrees(math.atan2(y, x)) % 360, math.degrees(math.atan2(z, math.hypot(x, y)))
+    return (round(ra, 6), round(dec, 6))
+
+
+def on_plate(entry, setup, rotation):
+    """Returns how far the light falls to the right of the plate's center, and above it."""
+    toward, (ra, dec) = direction(entry.ra, entry.dec), setup.center
+    east, north = dot(toward, direction(ra + 90, 0)), dot(toward, direction(ra, dec + 90))
+    arcseconds = math.degrees(math.hypot(east, north) / dot(toward, direction(ra, dec))) * 3600
+    distance = arcseconds / setup.scale * 1000
     bearing = math.atan2(east, north) - math.radians(rotation)
-    return (-distance * math.sin(bearing), distance * math.cos(bearing))
+    return (round(-distance * math.sin(bearing)), round(distance * math.cos(bearing)))
+
+
+def around(point, width, height):
+    x, y = point
+    return (x - width // 2, x + (width + 1) // 2, y - height // 2, y + (height + 1) // 2)
+
+
+def is_within(rect, size, margin=0):
+    left, right, bottom, top = around((0, 0), *size)
+    return min(rect[0] - left, right - rect[1], rect[2] - bottom, top - rect[3]) >= margin
+
+
+def hole_for(entry, setup, rotation):
+    point = on_plate(entry, setup, rotation)
+    width, height = setup.slit if is_target(entry) else (setup.star_box, setup.star_box)
+    opening, stripe = around(point, width, height), around(point, setup.stripe, height)
+    misfit = None
+    if not is_within(opening, setup.plate, setup.margin):
+        misfit = OFF_PLATE
+    elif not is_within(stripe if is_target(entry) else opening, setup.detector):
+        misfit = OFF_DETECTOR
+    return Hole(point, opening, stripe, misfit)
+
+
+def clash(one, other, setup):
+    a, b = one.stripe, other.stripe
+    return max(a[0] - b[1], b[0] - a[1], a[2] - b[3], b[2] - a[3]) < setup.gap
+
+
+def microns(text):
+    return round(float(text) * 1000)
 
 
 def rects(svg, group):
-    """Returns (left, right, bottom, top) in microns, with y up."""
     found = []
     for rect in svg.find(f".//*[@id='{group}']"):
-        x, y, w, h = (round(float(rect.get(key)) * 1000) for key in ("x", "y", "width", "height"))
+        x, y, w, h = (microns(rect.get(key)) for key in ("x", "y", "width", "height"))
         found.append((x, x + w, -y - h, -y))
     return found
 
 
-def is_at(rect, point):
-    middle = ((rect[0] + rect[1]) / 2000, (rect[2] + rect[3]) / 2000)
-    return all(abs(p - q) <= ROUNDING for p, q in zip(middle, point))
+def rows(table):
+    """Returns the cells that aren't blank, of each row below the headings."""
+    return [re.split(" {2,}", line.strip()) for line in table.splitlines()[1:]]
 
 
-def is_within(rect, half_width, half_height):
-    return max(-rect[0], rect[1]) <= half_width and max(-rect[2], rect[3]) <= half_height
+def run(entries, setup):
+    for path, column in ("targets.csv", "priority"), ("stars.csv", "required"):
+        with open(path, "w") as file:
+            file.write(f"name,ra,dec,{column}\n")
+            for name, entry in entries.items():
+                if is_target(entry) == (column == "priority"):
+                    file.write(f"{name},{entry.ra},{entry.dec},{entry.rank}\n")
+    options = f"--scale {setup.scale} --stripe {setup.stripe / 1000} --out mask {setup.options}"
+    if setup.center:
+        options += f" --center {setup.center[0]},{setup.center[1]}"
+    command = [os.environ["PROGRAM"], "targets.csv", "stars.csv", *options.split()]
+    return subprocess.run(command, capture_output=True, encoding="utf-8")
 
 
-def run(targets, stars, center, stripe):
-    with open("targets.csv", "w") as file:
-        file.write("name,ra,dec,priority\n")
-        file.writelines(f"{name},{ra},{dec},{rank}\n" for name, (ra, dec, rank) in targets.items())
-    with open("stars.csv", "w") as file:
-        file.write("name,ra,dec\n")
-        file.writelines(f"{name},{ra},{dec}\n" for name, (ra, dec) in stars.items())
-    options = f"--scale {SCALE} --stripe {stripe} --center {center[0]},{center[1]} --out mask"
-    subprocess.run([os.environ["PROGRAM"], "targets.csv", "stars.csv", *options.split()], check=True)
-
-
-def check(count, center, stripe):
-    rng = random.Random(count)
-
-    def near(east, north):
-        return ((center[0] + east / math.cos(math.radians(center[1]))) % 360, center[1] + north)
-
-    targets = {
-        f"g<{i}>&": (*near(rng.uniform(-0.08, 0.08), rng.uniform(-0.08, 0.08)), rng.randint(0, 10))
-        for i in range(count)
-    }
-    stars = {"s1": near(0.04, 0.03), "s2": near(-0.045, 0.01), "s3": near(0.01, -0.064)}
-    run(targets, stars, center, stripe)
-
-    with open("mask/table.txt", encoding="utf-8") as file:
-        sections = file.read().split("\n\n")
-    target_rows, star_rows, rotation_rows = (
-        [line.split() for line in section.splitlines()[1:]] for section in sections[2:]
-    )
+def check_drawings(cut, entries, setup):
+    """`cut` has each hole by its object's name, in the order of their numbers."""
     plate = xml.parse("mask/plate.svg").getroot()
     preview = xml.parse("mask/stripes.svg").getroot()
-    holes = rects(plate, "holes")
-    stripes = rects(preview, "target-stripes") + rects(preview, "star-stripes")
-
-    # Every target is listed once, every star has a hole, and the holes are numbered from 1.
-    assert sorted(row[1] for row in target_rows) == sorted(targets)
-    assert sorted(row[1] for row in star_rows if row[0] != "-") == sorted(stars)
-    cut = [row for row in target_rows + star_rows if row[0] != "-"]
-    assert [int(row[0]) for row in cut] == list(range(1, len(holes) + 1))
-    assert len(stripes) == len(holes) > 20
-
-    # The chosen rotation has the highest total, and that's the total of the slits.
-    [chosen] = [row for row in rotation_rows if row[3:] and row[3].startswith("chosen")]
-    total = sum(targets[row[1]][2] for row in cut if row[1] in targets)
-    assert len(rotation_rows) == 36
-    assert total == int(chosen[2]) == max(int(row[2]) for row in rotation_rows if row[2] != "-")
 
     # The plate is at full size, and each hole and stripe is where its object's light falls.
     view = plate.get("viewBox").split()
     assert (plate.get("width"), plate.get("height")) == (view[2] + "mm", view[3] + "mm")
-    for row, hole, band in zip(cut, holes, stripes):
-        is_target = row[1] in targets
-        position = targets[row[1]][:2] if is_target else stars[row[1]]
-        point = on_plate(position, center, float(chosen[0].rstrip("°")))
-        assert is_at(hole, point) and is_at(band, point), row
-        assert is_at(hole, (float(row[5]), float(row[6]))), row
-        assert (hole[1] - hole[0], hole[3] - hole[2]) == ((345, 2759) if is_target else (1379, 1379))
-        assert band[1] - band[0] == stripe * 1000 and band[2:] == hole[2:], row
-        assert is_within(hole, 75_000, 75_000), row
-        assert is_within(band if is_target else hole, 110_000, 75_000), row
+    assert not any("transform" in element.attrib for element in plate.iter())
+    assert rects(plate, "outline") == [around((0, 0), *setup.plate)]
+    assert rects(plate, "holes") == [hole.opening for hole in cut.values()]
+    assert rects(preview, "detector") == [around((0, 0), *setup.detector)]
+    for group, of_targets in ("target-stripes", True), ("star-stripes", False):
+        stripes = [cut[name].stripe for name in cut if is_target(entries[name]) == of_targets]
+        assert rects(preview, group) == stripes
 
-    for i, a in enumerate(stripes):
-        for b in stripes[:i]:
-            assert max(a[0] - b[1], b[0] - a[1], a[2] - b[3], b[2] - a[3]) >= 300, (a, b)
+    # On both, each hole has the table's number beside it, and a name only if it's the right one.
+    for svg, form in (plate, r"(\d+)(?: \((.*)\))?"), (preview, r"(\d+)(?: · (.*))?"):
+        labels = [(re.fullmatch(form, text.text), text) for text in svg.iter(SVG + "text")]
+        labels = sorted(((int(m[1]), m[2], text) for m, text in labels if m), key=lambda it: it[0])
+        assert [number for number, _, _ in labels] == list(range(1, len(cut) + 1))
+        for (_, shown, text), (name, hole) in zip(labels, cut.items()):
+            x, y, size = (microns(text.get(key)) for key in ("x", "y", "font-size"))
+            assert shown in (None, name), name
+            assert hole.opening[0] - size <= x <= hole.opening[1] + size, name
+            assert abs(-y - hole.center[1]) <= size / 2, name
 
 
-check(200, (53.125, -27.8), stripe=90)
-check(500, (0.01, -85.0), stripe=50)  # across 0h, and near the pole
-check(10_000, (201.4, -43.0), stripe=25)  # too crowded for one sweep
+def check_entries(entry_rows, entries, setup, rotation):
+    """Checks each target's row and each star's. Returns the holes that were cut, by name."""
+    holes = {name: hole_for(entry, setup, rotation) for name, entry in entries.items()}
+
+    # Everything is listed once, and the holes are numbered from 1.
+    assert sorted(row[1] for row in entry_rows) == sorted(entries)
+    numbered = [row for row in entry_rows if row[0] != "-"]
+    assert [int(row[0]) for row in numbered] == list(range(1, len(numbered) + 1))
+    cut = {row[1]: holes[row[1]] for row in numbered}
+
+    for number, name, rank, ra, dec, *rest in entry_rows:
+        entry, hole = entries[name], holes[name]
+        assert rank == str(entry.rank), name
+        assert (float(ra), float(dec)) == (round(entry.ra, 6), round(entry.dec, 6)), name
+        if number != "-":
+            assert hole.misfit is None and tuple(map(microns, rest)) == hole.center, name
+            assert not any(clash(hole, cut[other], setup) for other in cut if other != name), name
+            continue
+
+        # What was left out isn't a required star, and the reason that's given is true.
+        assert entry.rank != "yes", name
+        [reason] = rest
+        if hole.misfit:
+            assert reason == hole.misfit, name
+            continue
+        kind, blamed, other = re.fullmatch(TOO_CLOSE, reason).groups()
+        assert numbered[int(blamed) - 1][1] == other and clash(hole, cut[other], setup), name
+        assert kind == ("slit" if is_target(entries[other]) else "star hole"), name
+        assert not (is_target(entry) and entries[other].rank == "no"), name
+    return cut
+
+
+def star_faults(entries, setup, rotation):
+    """Returns each true reason why there can't be a mask at this rotation."""
+    required = (name for name, entry in entries.items() if entry.rank == "yes")
+    stars = {name: hole_for(entries[name], setup, rotation) for name in required}
+    faults = [f"required star {name}: {hole.misfit}" for name, hole in stars.items() if hole.misfit]
+    for first, second in itertools.combinations(stars, 2):
+        if clash(stars[first], stars[second], setup):
+            faults.append(f"required stars {first} and {second}: stripes too close")
+    return faults
+
+
+def check_trials(trials, entries, setup):
+    assert [row[0] for row in trials] == [f"{rotation:g}°" for rotation in setup.rotations]
+    for (_, slits, total, *note), rotation in zip(trials, setup.rotations):
+        faults = star_faults(entries, setup, rotation)
+        assert (slits == "-") == (total == "-") == bool(faults), rotation
+        assert not faults or note[0] in faults, rotation
+
+
+def check(entries, setup):
+    """Returns the text of the table, or of the refusal."""
+    shutil.rmtree("mask", ignore_errors=True)
+    result = run(entries, setup)
+    setup.center = setup.center or middle(filter(is_target, entries.values()))
+    if all(star_faults(entries, setup, rotation) for rotation in setup.rotations):
+        assert (result.returncode, result.stdout, os.path.exists("mask")) == (1, "", False)
+        check_trials(rows(result.stderr)[:-1], entries, setup)
+        return result.stderr
+
+    assert result.returncode == 0, result.stderr
+    with open("mask/table.txt", encoding="utf-8") as file:
+        table = file.read()
+    summary, about, target_table, star_table, rotation_table = table.split("\n\n")
+    assert result.stdout == summary + "\n"
+    assert about.split()[1] == "%.6f,%.6f" % setup.center
+    assert all(is_target(entries[row[1]]) for row in rows(target_table))
+    assert not any(is_target(entries[row[1]]) for row in rows(star_table))
+
+    trials = rows(rotation_table)
+    check_trials(trials, entries, setup)
+    [chosen] = [row for row in trials if row[-1].startswith("chosen")]
+    rotation = float(chosen[0].rstrip("°"))
+    cut = check_entries(rows(target_table) + rows(star_table), entries, setup, rotation)
+    check_drawings(cut, entries, setup)
+
+    # The chosen rotation is the first with the highest total, and that's the total of the slits.
+    slits = [entries[name].rank for name in cut if is_target(entries[name])]
+    assert chosen is max((row for row in trials if row[2] != "-"), key=lambda row: int(row[2]))
+    assert chosen[1:3] == [str(len(slits)), str(sum(slits))]
+    stars = len(cut) - len(slits)
+    assert summary.splitlines()[0] == (
+        f"Rotation {chosen[0]}: {len(slits)} of {len(rows(target_table)):,} targets, "
+        f"total priority {sum(slits)}, {stars} alignment star{'' if stars == 1 else 's'}"
+    )
+    return table
+
+
+def near(center, east, north, rank):
+    ra, dec = center
+    return Entry((ra + east / math.cos(math.radians(dec))) % 360, dec + north, rank)
+
+
+def check_cluster(count, center, setup):
+    rng = random.Random(count)
+
+    def scattered(rank):
+        return near(center, rng.uniform(-0.08, 0.08), rng.uniform(-0.08, 0.08), rank())
+
+    entries = {f"g<{i}>&": scattered(lambda: rng.randint(0, 10)) for i in range(count)}
+    entries.update({f"spare {i}": scattered(lambda: "no") for i in range(12)})
+    for name, east, north in ("s1", 0.04, 0.03), ("s2", -0.045, 0.01), ("s3", 0.01, -0.064):
+        entries[name] = near(center, east, north, "yes")
+    table = check(entries, setup)
+    assert int(re.search(r": (\d+) of", table)[1]) > 20
+    return table
+
+
+def tiny_field(seed):
+    """An instrument that's a few microns across, so that many things just fit, or just don't."""
+    rng = random.Random(seed)
+    size = rng.randint
+    setup = Setup(
+        stripe=size(7, 24),
+        scale=360,
+        plate=(size(30, 50), size(30, 50)),
+        margin=size(1, 4),
+        detector=(size(30, 60), size(24, 50)),
+        slit=(size(1, 3), size(1, 8)),
+        star_box=size(1, 7),
+        gap=size(1, 3),
+        rotations=tuple(rng.sample((0, 90, -90, 180, 12.5, -33, 47, 271.125), size(1, 4))),
+    )
+    width, length, box = (side * 0.36 for side in (*setup.slit, setup.star_box))
+    setup.options = (
+        f"--plate {setup.plate[0] / 1000}x{setup.plate[1] / 1000} --margin {setup.margin / 1000} "
+        f"--detector {setup.detector[0] / 1000}x{setup.detector[1] / 1000} --gap {setup.gap / 1000} "
+        f"--slit-width {width} --slit-length {length} --star-box {box} "
+        f"--rotations {','.join(map(str, setup.rotations))}"
+    )
+
+    center = (round(rng.uniform(0, 360), 3), round(rng.uniform(-80, 80), 3))
+    setup.center = rng.choice((center, None))
+
+    def scattered(reach, rank):
+        east, north = rng.uniform(-reach, reach), rng.uniform(-reach, reach)
+        return near(center, east / 1e4, north / 1e4, rank)
+
+    entries = {f"g{i}": scattered(22, size(0, 6)) for i in range(size(8, 60))}
+    entries.update({f"spare {i}": scattered(22, "no") for i in range(size(0, 5))})
+    entries.update({f"guide {i}": scattered(14, "yes") for i in range(size(0, 2))})
+    return entries, setup
+
+
+check_cluster(200, (53.125, -27.8), Setup(stripe=90_000, center=(53.125, -27.8)))
+check_cluster(200, (53.125, -27.8), Setup(stripe=90_000))  # with the default center
+check_cluster(500, (0.01, -85.0), Setup(stripe=50_000, center=(0.01, -85.0)))  # across 0h
+check_cluster(10_000, (201.4, -43.0), Setup(stripe=25_000, center=(201.4, -43.0)))  # crowded
+
+# Between them, the tiny fields have to show every kind of row.
+seen = "".join(check(*tiny_field(seed)) for seed in range(200))
+for kind in (
+    *(rf"- +g\d.* {why}" for why in (OFF_PLATE, OFF_DETECTOR, "to slit", "to star hole")),
+    *(f"- +spare.* {why}" for why in (OFF_PLATE, OFF_DETECTOR, "to slit", "to star hole")),
+    r"\d +spare \d +no",
+    *(f"required star.*: {why}" for why in (OFF_PLATE, OFF_DETECTOR, "stripes too close")),
+    "nothing was saved",
+):
+    assert re.search(kind, seen), kind
