@@ -6,6 +6,7 @@ are in microns, and a rectangle is (left, right, bottom, top), with y up.
 """
 import collections
 import dataclasses
+import functools
 import itertools
 import math
 import os
@@ -14,6 +15,7 @@ import re
 import shutil
 import statistics
 import subprocess
+import sys
 import xml.etree.ElementTree as xml
 
 SVG = "{http://www.w3.org/2000/svg}"
@@ -40,6 +42,7 @@ class Setup:
     rotations: tuple = tuple(range(0, 180, 5))
     center: tuple = None
     options: str = ""
+    is_crowded: bool = False  # whether the program is expected to give up on the best total
 
 
 def is_target(entry):
@@ -200,12 +203,55 @@ def star_faults(entries, setup, rotation):
     return faults
 
 
+def best_total(entries, setup, rotation):
+    """Tries each target in and out, and remembers the answer for each set that's left."""
+    holes = [(hole_for(entry, setup, rotation), entry) for entry in entries.values()]
+    stars = [hole for hole, entry in holes if entry.rank == "yes"]
+    usable = [
+        (hole, entry.rank)
+        for hole, entry in sorted(holes, key=lambda it: it[0].center[1])
+        if is_target(entry) and not hole.misfit and not any(clash(hole, it, setup) for it in stars)
+    ]
+    clashes = [
+        sum(1 << at for at, (other, _) in enumerate(usable[:end]) if clash(hole, other, setup))
+        for end, (hole, _) in enumerate(usable)
+    ]
+
+    @functools.cache
+    def best(left):
+        if not left:
+            return 0
+        top = left.bit_length() - 1
+        rest = left ^ (1 << top)
+        return max(best(rest), usable[top][1] + best(rest & ~clashes[top]))
+
+    return best((1 << len(usable)) - 1)
+
+
+def total_by_priority(entries, setup, rotation):
+    """What taking the targets in order of priority gives. A crowded mask has to do as well."""
+    taken = [hole_for(entry, setup, rotation) for entry in entries.values() if entry.rank == "yes"]
+    total = 0
+    for entry in sorted(filter(is_target, entries.values()), key=lambda it: -it.rank):
+        hole = hole_for(entry, setup, rotation)
+        if not hole.misfit and not any(clash(hole, other, setup) for other in taken):
+            taken.append(hole)
+            total += entry.rank
+    return total
+
+
 def check_trials(trials, entries, setup):
     assert [row[0] for row in trials] == [f"{rotation:g}°" for rotation in setup.rotations]
     for (_, slits, total, *note), rotation in zip(trials, setup.rotations):
         faults = star_faults(entries, setup, rotation)
         assert (slits == "-") == (total == "-") == bool(faults), rotation
-        assert not faults or note[0] in faults, rotation
+        if faults:
+            assert note[0] in faults, rotation
+        elif setup.is_crowded:
+            assert note[0].endswith("crowded, so a higher total may exist"), rotation
+        else:
+            assert note in ([], ["chosen"]), rotation
+            assert int(total) == best_total(entries, setup, rotation), rotation
 
 
 def check(entries, setup):
@@ -243,6 +289,13 @@ def check(entries, setup):
         f"Rotation {chosen[0]}: {len(slits)} of {len(rows(target_table)):,} targets, "
         f"total priority {sum(slits)}, {stars} alignment star{'' if stars == 1 else 's'}"
     )
+    tried = f"the {len(trials)} rotation{'' if len(trials) == 1 else 's'} tried"
+    assert summary.splitlines()[1] == (
+        f"This is the best found at {tried}. The field was too crowded to rule out a better one."
+        if setup.is_crowded
+        else f"No mask at {tried} has a higher total."
+    )
+    assert not setup.is_crowded or sum(slits) >= total_by_priority(entries, setup, rotation)
     return table
 
 
@@ -302,10 +355,11 @@ def tiny_field(seed):
     return entries, setup
 
 
+sys.setrecursionlimit(5_000)  # best_total goes one call deeper for each target.
 check_cluster(200, (53.125, -27.8), Setup(stripe=90_000, center=(53.125, -27.8)))
 check_cluster(200, (53.125, -27.8), Setup(stripe=90_000))  # with the default center
 check_cluster(500, (0.01, -85.0), Setup(stripe=50_000, center=(0.01, -85.0)))  # across 0h
-check_cluster(10_000, (201.4, -43.0), Setup(stripe=25_000, center=(201.4, -43.0)))  # crowded
+check_cluster(10_000, (201.4, -43.0), Setup(stripe=25_000, center=(201.4, -43.0), is_crowded=True))
 
 # Between them, the tiny fields have to show every kind of row.
 seen = "".join(check(*tiny_field(seed)) for seed in range(200))
