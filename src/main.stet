@@ -12,6 +12,10 @@ import ./preview
 import ./report
 import ./sky
 
+// Files are only changed by `save`, which runs at most once, and only after a mask has been made.
+claim never uses files except [io.read_text, save]
+claim before save(_, _, _, _) { plan.make returned _ and not save called }
+
 // The ways that a run can fail. Each one holds the message for the user.
 type Failure = no_mask(Text) | bad_input(Text) | not_saved(Text)
 
@@ -37,6 +41,8 @@ fn read_field(given: Options) -> Field {
 // The old sheets all go before any new one is written, and runs take turns. So whatever goes wrong,
 // nobody finds one mask's plate beside another's table.
 fn save(sheets: [Sheet], folder: Path, targets: Path, stars: Path) {
+  claim before io.remove(_, _) { io.lock returned _ and not io.save called }
+
   io.make_folders(folder)
   _lock = io.lock("{folder}/")
   for sheet in sheets {

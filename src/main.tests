@@ -83,20 +83,60 @@ test "bad options and lists are refused" with scenarios {
   })
 }
 
-test "a list is never overwritten" with scenarios {
+const sheet_names: List<Text> = ["table.txt", "stripes.svg", "plate.svg"]
+
+fn folder_contents() -> List<Text?> { sheet_names.map(name => read_file("mask/{name}")) }
+
+test "neither list is ever overwritten, and the other sheets stay too" with scenarios {
+  name = sheet_names[each(0..3)]
+  (list, text) = each(("targets.csv", targets), ("stars.csv", stars))
   with_tool(() => {
-    write_file("mask/table.txt", targets)
-    expect run_command("mask/table.txt {usual.trim_prefix("targets.csv ")}")
-      == refused("saving table.txt in --out would replace one of the lists")
-    expect saved("table.txt") == targets
+    expect run_command(usual).exit_code == 0
+    write_file("mask/{name}", text)
+    before = folder_contents()
+    expect run_command(usual.replace(list, "mask/{name}"))
+      == refused("saving {name} in --out would replace one of the lists")
+    expect saved(name) == text and folder_contents() == before
+  })
+}
+
+test "a run that's refused leaves the earlier sheets alone" with scenarios {
+  with_tool(() => {
+    expect run_command(usual).exit_code == 0
+    before = folder_contents()
+    expect run_command("{usual} --center 20,0").exit_code == 1
+    expect run_command("{usual} --margin 80").exit_code == 2
+    write_file("targets.csv", "{targets}bad,10,0,high\n")
+    expect run_command(usual).exit_code == 2
+    expect folder_contents() == before
+  })
+}
+
+test "if the disk fails, the command says so, and leaves only one mask's sheets" with scenarios {
+  changes = each(0..30)
+  with_tool(() => {
+    done = run_command("{usual} --rotations 90")
+    later = folder_contents()
+    expect done.exit_code == 0 and run_command("{usual} --rotations 0").exit_code == 0
+    earlier = folder_contents()
+    expect not earlier.any(sheet => later.has(sheet))
+
+    scenarios.main_host().edit_disk(disk => { disk.failing_changes = [changes] })
+    result = run_command("{usual} --rotations 90")
+    left = folder_contents().filter(sheet => sheet is not none)
+    expect left.all(sheet => earlier.has(sheet)) or left.all(sheet => later.has(sheet))
+    if result.exit_code == 0 {
+      expect result == done and left == later
+    } else {
+      expect result.exit_code == 3 and result.stdout.is_empty()
+      expect result.stderr.starts_with("slitmask: the sheets weren't all saved: ")
+    }
   })
 }
 
 test "two runs at once act as if one ran after the other" with scenarios {
   with_tool(() => check_concurrent("{usual} --rotations 0", "{usual} --rotations 90"))
 }
-
-const sheet_names: List<Text> = ["table.txt", "stripes.svg", "plate.svg"]
 
 // Saves sheets that all have this text, and returns whether that worked.
 fn try_to_save(text: Str) -> Bool {

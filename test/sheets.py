@@ -337,8 +337,8 @@ def tiny_field(seed):
     width, length, box = (side * 0.36 for side in (*setup.slit, setup.star_box))
     setup.options = (
         f"--plate {setup.plate[0] / 1000}x{setup.plate[1] / 1000} --margin {setup.margin / 1000} "
-        f"--detector {setup.detector[0] / 1000}x{setup.detector[1] / 1000} --gap {setup.gap / 1000} "
-        f"--slit-width {width} --slit-length {length} --star-box {box} "
+        f"--detector {setup.detector[0] / 1000}x{setup.detector[1] / 1000} "
+        f"--slit-width {width} --slit-length {length} --star-box {box} --gap {setup.gap / 1000} "
         f"--rotations {','.join(map(str, setup.rotations))}"
     )
 
