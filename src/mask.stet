@@ -113,12 +113,6 @@ pub spec fn is_unbeaten(total: Int, instrument: Instrument, sources: [Source]) -
 pub proof fn no_mask_without_its_stars(instrument: Instrument, sources: [Source]) {
   require not stars_allow_a_mask(instrument, sources)
   claim every holes: List<Hole> { not keeps_the_rules(instrument, sources, holes) }
-
-  prove every holes: List<Hole> {
-    if keeps_the_rules(instrument, sources, holes) { stars_allow_a_mask(instrument, sources) }
-  } by {
-    rules_leave_no_other_holes(instrument, sources, holes)
-  }
 }
 
 // What a right mask means to the astronomer.
@@ -227,9 +221,6 @@ fn add_targets(
   found = candidates(instrument, sources, holes)
   choice = search.choose(found, spacing(instrument), effort)
   for at, candidate in choice.chosen {
-    invariant can_be_cut(instrument, sources, holes), has_required_stars(sources, holes)
-    invariant has_no_spare(holes)
-
     // None of a best choice is turned down.
     invariant if choice.is_best {
       total_of(holes) >= worth(choice.chosen[..at]) and every hole in holes {
@@ -292,8 +283,6 @@ fn fill_gaps(instrument: Instrument, sources: [Source], edit holes: List<Hole>) 
 
   order = by_preference(sources)
   for at, index in order {
-    invariant can_be_cut(instrument, sources, holes), has_required_stars(sources, holes)
-    invariant total_of(holes) >= total_of(old holes)
     invariant every done in 0..at { is_settled(instrument, sources, order[done], holes) }
     invariant if at < order.size and sources[order[at]].role is :target(_) { has_no_spare(holes) }
 

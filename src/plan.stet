@@ -109,8 +109,7 @@ pub fn make(field: Field, rotations: [Rotation]) -> Plan {
   }
 
   var best: (Rotation, Mask)? = none, trials = List<Trial>()
-  for at, rotation in rotations {
-    invariant tell_of(trials, field, rotations[..at])
+  for rotation in rotations {
     invariant every trial in trials {
       if trial.verdict is :usable(score) {
         best is some((_, leader)) and score.total <= total_of(leader.holes)

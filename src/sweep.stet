@@ -60,8 +60,8 @@ pub fn best_set(candidates: [Candidate], spacing: Spacing, effort: Int) -> List<
   rising = candidates.sorted_by(candidate => candidate.center.y)
   var sweep = Sweep { candidates: rising, spacing }, effort_left = effort
   for next in 0..rising.size {
-    invariant sweep.candidates == rising, sweep.spacing == spacing, sweep.is_valid(next)
-    invariant sweep.matches_every_rival(next)
+    // However the candidates so far could be chosen, a selection that's as good has been kept.
+    invariant sweep.is_valid(next), sweep.matches_every_rival(next)
 
     spec before_move = sweep
     sweep.move_to(next)
@@ -119,7 +119,6 @@ fn Sweep.offer(edit self, next: Size) {
   candidate = @candidates[next]
   count = @selections.size
   for at in 0..count {
-    invariant @selections.size >= count, @selections[..count] == old @selections
     invariant every one in @selections { @has_valid(one, next + 1) }
     invariant every seen in 0..at {
       if not @is_in_the_way(@selections[seen], candidate) {
@@ -173,9 +172,6 @@ fn Sweep.blocks(self, selection: Selection, candidate: Candidate) -> Bool {
   while @near_link(at) is some(link) {
     invariant 0 <= passed <= selection.members.size
     invariant is_chain(@links, at, selection.members[passed..])
-    invariant every i in 0..passed {
-      not @spacing.clash(@candidates[selection.members[i]], candidate)
-    }
 
     if @spacing.clash(@candidates[link.candidate], candidate) { return true }
     at = link.below
@@ -196,8 +192,6 @@ fn Sweep.best(self) -> List<Candidate> {
     invariant chosen.size <= winner.members.size
     invariant is_chain(@links, at, winner.members[chosen.size..])
     invariant every i, one in chosen { one == @candidates[winner.members[i]] }
-    invariant worth(chosen) + priority_of(winner.members[chosen.size..], @candidates)
-      == winner.total
 
     chosen.push(@candidates[@links[link].candidate])
     at = @links[link].below

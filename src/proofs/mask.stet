@@ -69,15 +69,8 @@ proof fn best_choice_is_unbeaten(
   prove every rival: List<Hole> {
     if keeps_the_rules(instrument, sources, rival) { total_of(rival) <= worth(chosen) }
   } by {
-    rules_leave_no_other_holes(instrument, sources, rival)
     slits_are_allowed(instrument, sources, stars, found, rival)
-    prove worth(slits_of(rival)) <= worth(chosen)
   }
-}
-
-proof fn rules_leave_no_other_holes(instrument: Instrument, sources: [Source], holes: [Hole]) {
-  require keeps_the_rules(instrument, sources, holes)
-  claim can_be_cut(instrument, sources, holes)
 }
 
 // A rival has the required stars' holes too, so its slits are all among the candidates.
@@ -92,11 +85,6 @@ proof fn slits_are_allowed(
   require are_the_candidates(found, instrument, sources, stars, sources.size)
   require can_be_cut(instrument, sources, rival), has_required_stars(sources, rival)
   claim spacing(instrument).allows(slits_of(rival), found)
-
-  prove every star in stars { rival.has(star) }
-  prove every hole in rival {
-    if hole.role is :target(_) { is_clear(instrument, hole, stars) }
-  }
 
   prove every hole in rival {
     if hole.role is :target(_) { found.has(as_candidate(hole)) }

@@ -170,7 +170,5 @@ proof fn offering_matches(before: Sweep, after: Sweep, next: Size, rival: List<C
         prove after.matches(grown, rival)
       }
     }
-  } else {
-    finds_match(before, next, rival)
   }
 }
