@@ -17,7 +17,8 @@
 1. No two stripes overlap, whether they come from targets or from stars.
 2. Each required alignment star has a hole of its own, or else no mask is made.
 3. Every hole is on the plate, and every chosen target's whole stripe is on the detector.
-4. No rotation that was tried has a higher total priority than the one that's chosen.
+4. No rotation that was tried has a higher total priority than the one that's chosen. Unless the
+   output says that the field was crowded, neither has any mask that could be made at one of them.
 5. Every target is listed exactly once, with its slit number or a true reason why it was left out.
 6. The plate is drawn at full size, with each hole where its object's light falls.
 7. The plate, the preview and the table in a folder all describe the same mask.

@@ -35,23 +35,43 @@ rotations, 1,000 targets usually take under a second, and crowded fields of up t
 
 ## What's proved
 
-These hold for the mask that's chosen, given each object's place on the plate:
+The proofs start from each object's place on the plate and the instrument's sizes, in whole microns.
+They stop at the finished plan, before it's turned into text and drawings. They're about runs that
+finish, and say nothing of how long one takes.
 
-- No two stripes overlap, and no two holes do.
-- Each required star has a hole of its own. A rotation is given up exactly when a required star
-  doesn't fit, or two of them clash.
-- Every hole is on the plate, and every chosen target's whole stripe is on the detector.
-- None of the masks made at the other rotations has a higher total priority.
-- The list that the table is printed from has every target exactly once. A slit number leads to that
-  target's own hole, and a hole that's blamed for leaving it out does clash with it.
+- No two stripes overlap or come closer than the gap, and no two holes overlap.
+- Each hole and its stripe are centered on their object, to half a micron, and have the given sizes.
+- Every hole is on the plate, clear of the margin. The detector sees each chosen target's whole
+  stripe, and each star's hole.
+- Each required star has a hole of its own. A rotation is given up only if no mask there could keep
+  these rules, and the stars that it blames do have that fault.
+- None of the masks made at the other rotations has a higher total priority, and the first rotation
+  of a tie wins.
+- Unless a rotation is marked as crowded, no mask there that keeps these rules has a higher total,
+  however it's chosen. So if none is marked, no mask at any rotation tried beats the chosen one.
+- The list that the rotation table is printed from has each rotation in order, with the total and
+  the number of slits of the mask that was made there.
+- The list that the target table is printed from has every target exactly once. A slit number leads
+  to that target's own hole, and the slits are numbered from the top down.
+- The reason for leaving something out is true: it does miss the usable plate or the detector, or it
+  does come within the gap of the stripe that's blamed. So nothing is left out while there's room for
+  it. A spare star never keeps a target out.
 
-That no target is left out while there's room for it is checked on every run.
+Of the files, it's proved that none is changed until a mask has been made.
 
 ## What's only tested
 
-- That a rotation's mask has the highest total possible, unless it's marked as crowded. This is
-  compared with trying every selection on small fields.
-- That "doesn't fit" and "clashes" aren't stricter than the sizes that you gave.
-- Reading the lists and options, projecting the sky onto the plate, and writing the table and the
-  drawings. `test/sheets.py` checks the saved files against positions that it works out by itself.
-- That a failing disk, a power cut or a second run never leaves sheets of two masks in one folder.
+- That ordinary fields aren't marked as crowded, and how good a crowded rotation's total is. It's
+  compared with taking the targets in order of priority, and on five fields with the best total.
+- Reading the lists and options, finding the default center, and projecting the sky onto the plate.
+- Writing the table, the drawings and the two lines that are printed. That includes saying "No mask
+  ... has a higher total" only when no rotation is marked as crowded.
+- That a failing disk, a power cut or a second run never leaves sheets of two masks in one folder,
+  and that neither list is overwritten.
+
+`test/sheets.py` runs the built program on clusters of up to 10,000 targets, and on 200 tiny
+instruments of odd and even sizes. It works out every place, hole and reason by itself, and the best
+total at each rotation that isn't crowded, and compares the saved files with those.
+
+No rule above rests on a check at run time. Indexes and sums that aren't proved to be in range are
+checked as the program runs, and a failure there would stop it.
