@@ -30,6 +30,16 @@ test "turns the plate until the whole row fits, and saves the table" with scenar
   })
 }
 
+test "a row of short stripes that don't touch isn't called crowded" with scenarios {
+  with_tool(() => {
+    row = List.filled_by(25, at => "g{at},{(9.94 + 0.005 * F64(at)).to_fixed(3)},0,1\n")
+    write_file("targets.csv", "name,ra,dec,priority\n{row.join("")}")
+    stdout = "Rotation 0°: 25 of 25 targets, total priority 25, 1 alignment star\n"
+      + "No mask at the 1 rotation tried has a higher total.\n"
+    expect run_command("{usual} --stripe 4 --rotations 0") == CommandResult { stdout }
+  })
+}
+
 test "each option reaches the instrument" with scenarios {
   with_tool(() => {
     sizes = "--plate 200x180 --margin 2 --detector 300x170 --slit-length 18 --slit-width 1.8"

@@ -319,6 +319,18 @@ def check_cluster(count, center, setup):
     return table
 
 
+def sparse_field(seed, count, stripe):
+    """Many short stripes lie side by side, but each competes with only a few of the others."""
+    rng = random.Random(seed)
+    setup = Setup(stripe=stripe, center=(10, 0), rotations=(0, 90), options="--rotations 0,90")
+
+    def scattered():
+        east, north = rng.uniform(-0.06, 0.06), rng.uniform(-0.06, 0.06)
+        return near(setup.center, east, north, rng.randint(1, 10))
+
+    return {f"g{i}": scattered() for i in range(count)}, setup
+
+
 def tiny_field(seed):
     """An instrument that's a few microns across, so that many things just fit, or just don't."""
     rng = random.Random(seed)
@@ -360,6 +372,10 @@ check_cluster(200, (53.125, -27.8), Setup(stripe=90_000, center=(53.125, -27.8))
 check_cluster(200, (53.125, -27.8), Setup(stripe=90_000))  # with the default center
 check_cluster(500, (0.01, -85.0), Setup(stripe=50_000, center=(0.01, -85.0)))  # across 0h
 check_cluster(10_000, (201.4, -43.0), Setup(stripe=25_000, center=(201.4, -43.0), is_crowded=True))
+
+# The best mask at 90° has a total of 2358, so a search that's only close picks the wrong rotation.
+headline = run(*sparse_field(0, 600, 3_000)).stdout
+assert re.match("Rotation 0°: .* total priority 2360,", headline), headline
 
 # Between them, the tiny fields have to show every kind of row.
 seen = "".join(check(*tiny_field(seed)) for seed in range(200))
