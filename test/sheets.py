@@ -204,7 +204,8 @@ def star_faults(entries, setup, rotation):
 
 
 def best_total(entries, setup, rotation):
-    """Tries each target in and out, and remembers the answer for each set that's left."""
+    """Tries each target in and out, and remembers the answer for each set that's left. Targets
+    that no chain of clashes links are added up separately."""
     holes = [(hole_for(entry, setup, rotation), entry) for entry in entries.values()]
     stars = [hole for hole, entry in holes if entry.rank == "yes"]
     usable = [
@@ -213,17 +214,27 @@ def best_total(entries, setup, rotation):
         if is_target(entry) and not hole.misfit and not any(clash(hole, it, setup) for it in stars)
     ]
     clashes = [
-        sum(1 << at for at, (other, _) in enumerate(usable[:end]) if clash(hole, other, setup))
-        for end, (hole, _) in enumerate(usable)
+        sum(1 << at for at, (other, _) in enumerate(usable) if clash(hole, other, setup))
+        for hole, _ in usable
     ]
+
+    def linked_to(first, left):
+        found, waiting = 0, 1 << first
+        while waiting:
+            at = waiting.bit_length() - 1
+            found |= 1 << at
+            waiting = (waiting | clashes[at] & left) & ~found
+        return found
 
     @functools.cache
     def best(left):
         if not left:
             return 0
         top = left.bit_length() - 1
-        rest = left ^ (1 << top)
-        return max(best(rest), usable[top][1] + best(rest & ~clashes[top]))
+        linked = linked_to(top, left)
+        if linked != left:
+            return best(linked) + best(left ^ linked)
+        return max(best(left ^ (1 << top)), usable[top][1] + best(left & ~clashes[top]))
 
     return best((1 << len(usable)) - 1)
 
@@ -376,6 +387,8 @@ check_cluster(10_000, (201.4, -43.0), Setup(stripe=25_000, center=(201.4, -43.0)
 # The best mask at 90° has a total of 2358, so a search that's only close picks the wrong rotation.
 headline = run(*sparse_field(0, 600, 3_000)).stdout
 assert re.match("Rotation 0°: .* total priority 2360,", headline), headline
+for seed, (count, stripe) in enumerate(itertools.product((500, 750, 1_000), (1_500, 3_000, 5_000))):
+    check(*sparse_field(seed, count, stripe))
 
 # Between them, the tiny fields have to show every kind of row.
 seen = "".join(check(*tiny_field(seed)) for seed in range(200))
