@@ -29,9 +29,10 @@ these and the other options, with their defaults.
 It exits with 1 if no rotation suits the required stars, with 2 for a bad option or list, and with 3
 if it couldn't save.
 
-When many short stripes fit side by side, or there are many thousands of targets, there may be too
-many selections to compare. It then makes a good one, and says that a better one may exist. With 36
-rotations, 1,000 targets usually take under a second, and crowded fields of up to 50,000 took 5 to 15.
+When hundreds of targets compete with their neighbors across many short stripes, or there are many
+thousands of targets, there may be too many selections to compare. It then makes a good one, and says
+that a better one may exist. With 36 rotations, 1,000 targets usually take under a second. A crowded
+field takes about 10 seconds, and one of 50,000 targets can take 30, or more if thousands get a slit.
 
 ## What's proved
 
