@@ -11,6 +11,12 @@ test "columns are found by name, in a file as a spreadsheet saves it" {
   expect read_targets(text) == [Entry { name: "Arp 2, east", position, role: :target(7) }]
 }
 
+test "other columns may share a name, as a redshift z and a magnitude Z do" {
+  others = each("z,Z", "err,err")
+  expect refusal("name,ra,dec,priority,{others}\na,1,2,3,4,5\n") == "accepted"
+  expect read_stars("name,ra,dec,{others}\na,1,2,4,5\n").size == 1
+}
+
 test "a star is required unless it says no" {
   stars = read_stars("name,ra,dec,required\na,1,2,yes\nb,1,2,no\nc,1,2,\n")
   expect stars.map(star => star.role) == [:required_star, :spare_star, :required_star]
