@@ -1,3 +1,5 @@
+import random
+
 const header = "name,ra,dec,priority\n"
 
 fn refusal(text: Str) -> Text {
@@ -15,6 +17,42 @@ test "other columns may share a name, as a redshift z and a magnitude Z do" {
   others = each("z,Z", "err,err")
   expect refusal("name,ra,dec,priority,{others}\na,1,2,3,4,5\n") == "accepted"
   expect read_stars("name,ra,dec,{others}\na,1,2,4,5\n").size == 1
+}
+
+// Puts columns with these names in among the list's own, and returns it as a file.
+fn with_columns(take rows: List<List<Text>>, names: [Text], seed: u32) -> Text {
+  var rng = random.new(seed)
+  for name in names {
+    at = rng.below(rows[0].size + 1)
+    for index in 0..rows.size {
+      rows[index].insert(at, if index == 0 { name } else { "{rng.below(100)}" })
+    }
+  }
+
+  var writer = csv.Writer.for_programs(',')
+  for row in rows { writer.write_row(row) }
+  writer.take_text()
+}
+
+test "other columns change nothing, whatever they're called" (seed: u32, names: List<Text>) {
+  others = (names + names + names.map(name => " {name.upper_ascii()}")).filter(
+    name => name.trim().lower_ascii() is not "name" | "ra" | "dec" | "priority" | "required"
+  )
+
+  targets = csv.rows("{header}a,1,2,3\nb,4,5,6\n", ',')
+  expect read_targets(with_columns(targets, others + ["required", "required"], seed))
+    == read_targets(with_columns(targets, [], seed))
+
+  stars = csv.rows("name,ra,dec,required\na,1,2,no\nb,4,5,yes\n", ',')
+  expect read_stars(with_columns(stars, others + ["priority", "priority"], seed))
+    == read_stars(with_columns(stars, [], seed))
+}
+
+test "a column that's read can't be there twice" {
+  twice = each("name", "RA", " dec", "Priority")
+  expect refusal("name,ra,dec,priority,{twice}\na,1,2,3,4\n")
+    == "line 1: two columns have the same name"
+  expect read_stars("name,ra,dec,required,Required\na,1,2,yes,no\n") fails BadList { .. }
 }
 
 test "a star is required unless it says no" {
