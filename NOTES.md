@@ -32,7 +32,8 @@
 - A target of priority 0 adds nothing to the total, but gets a slit if there's room.
 - A mask on which no target fits is still saved, and its table says why.
 - One bad row, a name that's used twice in a list, or a list with no targets refuses the whole run.
-  The list of stars may be just a header. Other columns are ignored.
+  So does a column that's read and is there twice. Other columns are ignored, whatever they're called.
+  The list of stars may be just a header.
 - A run that's refused leaves the folder's earlier sheets alone. One that fails while saving may
   leave some sheets missing. Neither list is ever overwritten.
 - Places and sizes are rounded to a micron. To keep the arithmetic in range, a length can be at most

@@ -15,7 +15,7 @@ TargetRow is csv.Csv
 StarRow is csv.Csv
 
 pub fn read_targets(text: Str) -> List<Entry> {
-  targets = read_rows(text, reader => {
+  targets = read_rows(text, csv.column_names<TargetRow>(), reader => {
     row = reader.decode<TargetRow>(csv.RecordOptions { trim_cells: true })
     priority = Priority.of(row.priority)
       else fail bad_line(reader.line, "priority must be from 0 to 1,000,000,000")
@@ -28,7 +28,7 @@ pub fn read_targets(text: Str) -> List<Entry> {
 
 // A star is required unless the list says that it isn't.
 pub fn read_stars(text: Str) -> List<Entry> {
-  read_rows(text, reader => {
+  read_rows(text, csv.column_names<StarRow>(), reader => {
     row = reader.decode<StarRow>(csv.RecordOptions {
       trim_cells: true,
       allow_missing: ["required"],
@@ -41,12 +41,14 @@ pub fn read_stars(text: Str) -> List<Entry> {
 
 fn read_rows(
   text: Str,
+  columns: [Text],
   read_row: fn(csv.Reader) -> Entry fails BadList | csv.RecordError,
 ) -> List<Entry> {
   var entries = List<Entry>(), first_lines = Map<Text, Int>()
   {
-    var reader = csv.named_reader(text, ',')
-    reader.rename_columns(name => name.trim().lower_ascii())
+    numbered = number_other_columns(text, columns)
+    var reader = csv.named_reader(numbered, ',')
+    reader.rename_columns(heading => column_name(heading))
     for needed in ["name", "ra", "dec"] {
       if not reader.names.has(needed) { fail bad_line(1, "there's no column called {needed}") }
     }
@@ -70,6 +72,23 @@ fn read_rows(
   }
 
   entries
+}
+
+fn column_name(heading: Str) -> Text { heading.trim().lower_ascii() }
+
+// The reader refuses any two columns of one name, but that only matters for those that are read. So
+// this puts a number before each other heading. Every row stays on its line.
+fn number_other_columns(text: Str, columns: [Text]) -> Text {
+  var header = csv.reader(text, ','), changes = List<csv.Change>()
+  if not header.next() { return text }
+  for at, heading in header.row {
+    if columns.has(column_name(heading)) { continue }
+    changes.push(:set(header.row_number, at, "{at} {heading}"))
+  }
+
+  csv.with_changes(text, csv.Writer.for_programs(','), changes) catch csv.MissingRow(_) {
+    panic("the header was just read")
+  }
 }
 
 fn entry(line: Int, name: Str, ra: Str, dec: Str, role: Role) -> Entry {

@@ -67,6 +67,7 @@ test "a bad list is refused, with the line and the reason" {
   expect refusal(header) == "there are no targets"
   expect refusal("name,ra,priority\n") == "line 1: there's no column called dec"
   expect refusal("{header}a,1,2,3\n\na,4,5,6\n") == "line 4: a is already on line 2"
+  expect refusal("\nname,ra,dec,priority,\"mag\nAB\"\n ,1,2,3,4\n") == "line 4: the name is blank"
   expect refusal("{header} ,1,2,3\n") == "line 2: the name is blank"
   expect refusal("{header}\"a\nb\",1,2,3\n") == "line 2: the name has a control character"
   expect refusal("{header}a,361,2,3\n") == "line 2: ra must be 0 to 360 degrees, or HH:MM:SS"
