@@ -79,6 +79,10 @@ test "a bad list is refused, with the line and the reason" {
   expect refusal("name,ra,dec\na,1,2\n") == "line 2: priority: there's no column with this name"
 }
 
+test "a missing column is blamed on the header's own line" {
+  expect refusal("\n\nname,ra,priority\n") == "line 3: there's no column called dec"
+}
+
 test "a damaged list is read or refused, and never panics" (position: u16, new_byte: u8?) {
   var input = copy "{header}a,03:32:28.1,-00:48:00,5\n\"b\",53.1,-27.8,1\n".bytes
   index = Int(position) % input.size
