@@ -50,7 +50,9 @@ fn read_rows(
     var reader = csv.named_reader(numbered, ',')
     reader.rename_columns(heading => column_name(heading))
     for needed in ["name", "ra", "dec"] {
-      if not reader.names.has(needed) { fail bad_line(1, "there's no column called {needed}") }
+      if not reader.names.has(needed) {
+        fail bad_line(reader.line, "there's no column called {needed}")
+      }
     }
 
     while reader.next() {
