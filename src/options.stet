@@ -146,6 +146,10 @@ test "rotations keep their order, and each is tried once" {
   expect angles_in(each("", "1,", "361", "0:10", "10:0:5", "0:10:0", "0:10:-1", "north")) is none
 }
 
+test "a whole turn more or less is the same rotation" {
+  expect angles_in("0,360,-90,270") == "0.000,-90.000"
+}
+
 test "a size is two lengths above zero" {
   expect Sides.read("160x120.5") == Sides { width: 160, height: 120.5 }
   expect Sides.read(each("160", "0x5", "5x-1", "1x2x3", "1e7x1")) is none
