@@ -150,6 +150,18 @@ test "a whole turn more or less is the same rotation" {
   expect angles_in("0,360,-90,270") == "0.000,-90.000"
 }
 
+test "each way that the plate is turned is tried once, as it was first written" (steps: List<i8>) {
+  given = steps.map(step => Rotation.units(Int(step) % 17 * 22_500)) + [0]
+  tried = Rotations.read("{Rotations { angles: given }}") else panic("those are all in range")
+
+  // Two rotations are the same if they point the same way.
+  firsts = given.filter_map(angle => {
+    given.first_where(other => (sky.radians(angle) - sky.radians(other)).cos() > 0.999)
+  })
+
+  expect tried.angles == Set.of(firsts).keys()
+}
+
 test "a size is two lengths above zero" {
   expect Sides.read("160x120.5") == Sides { width: 160, height: 120.5 }
   expect Sides.read(each("160", "0x5", "5x-1", "1x2x3", "1e7x1")) is none
