@@ -25,7 +25,8 @@
 
 ## Other rules that a user would notice
 
-- Of rotations with the same total, the first in the list wins. One that's listed twice is tried once.
+- Of rotations with the same total, the first in the list wins. One that's listed twice is tried once,
+  even as 0 and 360.
 - A stripe is centered on its hole, runs across the plate, and is as tall as the hole.
 - Without `--center`, the plate points at the median of the targets, at every rotation.
 - Slits are numbered from the top of the plate down. The required stars' holes follow, and then the spares'.

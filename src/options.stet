@@ -67,6 +67,8 @@ Sides is FromText {
 
 fn Sides.extent(self) -> Extent { Extent { width: @width.units, height: @height.units } }
 
+const whole_turn: Rotation = 360
+
 pub data Rotations { angles: List<Rotation> }
 
 Rotations is Shown {
@@ -77,9 +79,12 @@ Rotations is FromText {
   misfit = "must be angles from -360 to 360, or rising ranges FROM:TO:STEP, with commas between"
 
   fn read(text: Str) -> Rotations? {
-    var angles = Set<Rotation>()
+    var angles = List<Rotation>()
     for item in text.split(',') { angles.extend(try read_range(item)) }
-    Rotations { angles: angles.keys() }
+
+    var seen = Set<Int>()
+    angles.retain(angle => seen.add(angle.units.floor_mod(whole_turn.units)))
+    Rotations { angles }
   }
 }
 
@@ -93,7 +98,7 @@ fn read_range(text: Str) -> List<Rotation>? {
 
 fn read_angle(text: Str) -> Rotation? {
   angle = try Rotation.read(text.trim())
-  if -360 <= angle <= 360 { angle } else { none }
+  if -whole_turn <= angle <= whole_turn { angle } else { none }
 }
 
 fn steps(from: Rotation, to: Rotation, step: Rotation) -> List<Rotation>? {
