@@ -40,6 +40,17 @@ test "a row of short stripes that don't touch isn't called crowded" with scenari
   })
 }
 
+test "a field at 0h on the equator is written as 0, and not as 360 or -0" with scenarios {
+  with_tool(() => {
+    write_file("targets.csv", "name,ra,dec,priority\na,359.9999999,-0.0000001,1\n")
+    write_file("stars.csv", "name,ra,dec\n")
+    expect run_command(usual).exit_code == 0
+    expect saved("table.txt").contains("Center      0.000000,0.000000 ")
+    expect saved("table.txt").contains(" 1  0.000000  0.000000  ")
+    expect saved("plate.svg").contains("Center 0.000000,0.000000 ")
+  })
+}
+
 test "each option reaches the instrument" with scenarios {
   with_tool(() => {
     sizes = "--plate 200x180 --margin 2 --detector 300x170 --slit-length 18 --slit-width 1.8"
