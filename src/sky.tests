@@ -12,6 +12,15 @@ test "a coordinate that's malformed or out of range is refused" {
   expect read_ra("-1") is none and read_ra("24:00:01") is none and read_dec("-90:00:01") is none
 }
 
+test "a position is written in range, to a millionth of a degree" (east: i8, north: i8) {
+  (ra, dec) = each((0.0, 0.0), (53.125, -27.8))
+  there = at((ra + F64(east) / 1e8).floor_mod(360.0), dec + F64(north) / 1e8)
+  written = Position.read("{there}") else panic("it can be given as the center")
+  expect 0.0 <= written.ra < 360.0 and "{there}".contains("-") == (written.dec < 0.0)
+  expect ((written.ra - there.ra + 180.0).floor_mod(360.0) - 180.0).abs() < 0.501e-6
+  expect (written.dec - there.dec).abs() < 0.501e-6
+}
+
 test "north is up and east is left, until the plate is turned" {
   pointing = Pointing { center: at(10.0, 0.0), scale: 2.0 }
   north = at(10.0, 0.01)
