@@ -113,8 +113,8 @@ fn entry_row(field: Field, made: Plan, index: Size) -> List<Text> {
   about: List<Text> = [
     entry.name,
     rank,
-    entry.position.ra.to_fixed(6),
-    entry.position.dec.to_fixed(6),
+    sky.coordinate_text(entry.position.ra),
+    sky.coordinate_text(entry.position.dec),
   ]
   match made.mask.outcomes[index] {
     :cut(at) => {

@@ -35,7 +35,13 @@ fn read_sexagesimal(text: Str) -> F64? {
 }
 
 Position is Shown {
-  fn text(self) -> Text { "{@ra.to_fixed(6)},{@dec.to_fixed(6)}" }
+  fn text(self) -> Text { "{coordinate_text(@ra)},{coordinate_text(@dec)}" }
+}
+
+// To six places. What rounds to 0h or to the equator is written as 0, from either side.
+pub fn coordinate_text(degrees: F64) -> Text {
+  text = degrees.to_fixed(6)
+  if text == "360.000000" or text == "-0.000000" { "0.000000" } else { text }
 }
 
 pub Position is FromText {
