@@ -34,3 +34,11 @@ test "the holes turn with the rotation" {
 }
 
 expect drawn(0).contains(">2 (&lt;guide&gt; &amp; co)</text>")
+
+test "a star's name is left off if it would be written across a slit" {
+  field = toy_field([
+    entry("a", :target(2), 10, 0),
+    entry("Gaia DR3 5057487398371", :required_star, -40, 0),
+  ])
+  expect not draw(field, plan.make(field, [0])).contains("Gaia")
+}

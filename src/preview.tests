@@ -1,4 +1,6 @@
-import ./samples { entry, toy_field }
+import ./geometry { Extent }
+import ./instrument { Instrument }
+import ./samples { entry, toy, toy_field }
 
 // What's inside the group with this id, in the preview of a small field.
 fn group(id: Str) -> Text {
@@ -23,4 +25,16 @@ test "each stripe is drawn where the mask has it" {
 test "a target that was left out is marked, if it's in view" {
   expect group("left-out").count("<circle") == 1
   expect group("left-out").contains(`cx="0.012" cy="-0.022"`)
+}
+
+test "the number of a star at the detector's edge is written on the part of its stripe that shows" {
+  field = plan.Field {
+    ..toy_field([entry("guide", :required_star, 50, 0)]),
+    instrument: Instrument { ..toy, detector: Extent { width: 106, height: 80 } },
+  }
+
+  // The hole ends where the detector does, 0.053 mm from the middle.
+  (_, some(from_x)) = draw(field, plan.make(field, [0])).cut_text(`<text x="`)
+    else panic("the number is the first text")
+  expect from_x.cut('"').0.to_float() is some(x) and x < 0.053
 }
