@@ -16,6 +16,7 @@ import shutil
 import statistics
 import subprocess
 import sys
+import unicodedata
 import xml.etree.ElementTree as xml
 
 SVG = "{http://www.w3.org/2000/svg}"
@@ -113,6 +114,20 @@ def rects(svg, group):
     return found
 
 
+def overlap(a, b):
+    return a[0] < b[1] and b[0] < a[1] and a[2] < b[3] and b[2] < a[3]
+
+
+def inked(text, svg):
+    """The rectangle that a text can cover, in the widest of the usual monospaced fonts."""
+    x, y, size = (microns(text.get(key)) for key in ("x", "y", "font-size"))
+    columns = sum(1 + (unicodedata.east_asian_width(char) == "W") for char in text.text)
+    width = 0.603 * size * columns
+    if any(text in group for group in svg.iterfind(".//*[@text-anchor='end']")):
+        x -= width
+    return (x, x + width, -y - 0.21 * size, -y + 0.76 * size)
+
+
 def rows(table):
     """Returns the cells that aren't blank, of each row below the headings."""
     return [re.split(" {2,}", line.strip()) for line in table.splitlines()[1:]]
@@ -120,7 +135,7 @@ def rows(table):
 
 def run(entries, setup):
     for path, column in ("targets.csv", "priority"), ("stars.csv", "required"):
-        with open(path, "w") as file:
+        with open(path, "w", encoding="utf-8") as file:
             file.write(f"name,ra,dec,{column}\n")
             for name, entry in entries.items():
                 if is_target(entry) == (column == "priority"):
@@ -148,16 +163,38 @@ def check_drawings(cut, entries, setup):
         stripes = [cut[name].stripe for name in cut if is_target(entries[name]) == of_targets]
         assert rects(preview, group) == stripes
 
-    # On both, each hole has the table's number beside it, and a name only if it's the right one.
-    for svg, form in (plate, r"(\d+)(?: \((.*)\))?"), (preview, r"(\d+)(?: · (.*))?"):
-        labels = [(re.fullmatch(form, text.text), text) for text in svg.iter(SVG + "text")]
-        labels = sorted(((int(m[1]), m[2], text) for m, text in labels if m), key=lambda it: it[0])
-        assert [number for number, _, _ in labels] == list(range(1, len(cut) + 1))
-        for (_, shown, text), (name, hole) in zip(labels, cut.items()):
-            x, y, size = (microns(text.get(key)) for key in ("x", "y", "font-size"))
-            assert shown in (None, name), name
-            assert hole.opening[0] - size <= x <= hole.opening[1] + size, name
-            assert abs(-y - hole.center[1]) <= size / 2, name
+    # On the plate, no number touches another, or a hole.
+    numbers = check_numbers(plate, r"(\d+)(?: \((.*)\))?", cut, setup)
+    marks = numbers + [hole.opening for hole in cut.values()]
+    assert not any(overlap(a, b) for a, b in itertools.combinations(marks, 2))
+
+    # The preview's numbers are black, so they only show on a stripe.
+    numbers = check_numbers(preview, r"(\d+)(?: · (.*))?", cut, setup)
+    for number, (name, hole) in zip(numbers, cut.items()):
+        assert is_within(number, setup.detector), name
+        left, right, bottom, top = hole.stripe
+        assert left <= number[0] <= number[1] <= right, name
+        assert bottom <= number[2] <= number[3] <= top, name
+
+
+def check_numbers(svg, form, cut, setup):
+    """Each hole has the table's number beside it, and a name only if it's the right one. Returns
+    the rectangles that they cover."""
+    labels = [(re.fullmatch(form, text.text), text) for text in svg.iter(SVG + "text")]
+    labels = sorted(((int(m[1]), m[2], text) for m, text in labels if m), key=lambda it: it[0])
+    assert [number for number, _, _ in labels] == list(range(1, len(cut) + 1))
+    for (number, shown, text), (name, hole) in zip(labels, cut.items()):
+        x, y, size = (microns(text.get(key)) for key in ("x", "y", "font-size"))
+        left, right, bottom, top = hole.opening
+        assert shown in (None, name), name
+        assert left - size <= x <= right + size, name
+        assert abs(-y - hole.center[1]) <= size / 2, name
+
+        # It's only made small for want of room. Sizes are rounded down to a micron.
+        room = (min(setup.stripe, setup.detector[0]) - (right - left)) // 2
+        usual = min(0.8 * min(top - bottom, setup.slit[1]), setup.plate[0] / 100)
+        assert size >= int(min(usual, room / (len(str(number)) + 1))), name
+    return [inked(text, svg) for _, _, text in labels]
 
 
 def check_entries(entry_rows, entries, setup, rotation):
@@ -322,7 +359,8 @@ def check_cluster(count, center, setup):
         return near(center, rng.uniform(-0.08, 0.08), rng.uniform(-0.08, 0.08), rank())
 
     entries = {f"g<{i}>&": scattered(lambda: rng.randint(0, 10)) for i in range(count)}
-    entries.update({f"spare {i}": scattered(lambda: "no") for i in range(12)})
+    spares = (f"spare {i}" + "W星" * i for i in range(12))  # Some names are too long to draw.
+    entries.update({name: scattered(lambda: "no") for name in spares})
     for name, east, north in ("s1", 0.04, 0.03), ("s2", -0.045, 0.01), ("s3", 0.01, -0.064):
         entries[name] = near(center, east, north, "yes")
     table = check(entries, setup)
