@@ -30,6 +30,8 @@
 - A stripe is centered on its hole, runs across the plate, and is as tall as the hole.
 - Without `--center`, the plate points at the median of the targets, at every rotation.
 - Slits are numbered from the top of the plate down. The required stars' holes follow, and then the spares'.
+- On the drawings, each number is beside its hole, toward the middle. Where it would cover another
+  hole or number, or leave its stripe in the preview, it loses its name and then shrinks.
 - A target of priority 0 adds nothing to the total, but gets a slit if there's room.
 - A mask on which no target fits is still saved, and its table says why.
 - One bad row, a name that's used twice in a list, or a list with no targets refuses the whole run.

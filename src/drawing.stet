@@ -5,14 +5,18 @@ import ./geometry { Rect }
 import ./report { mm }
 import ./sky { Rotation }
 
-// The part of the plane that a picture shows.
-pub data Page { left: Int, right: Int, bottom: Int, top: Int }
+// The part of the plane that a picture shows, or that something in it covers.
+pub data Area { left: Int, right: Int, bottom: Int, top: Int }
 
-pub fn Page.width(self) -> Int { @right - @left }
-pub fn Page.height(self) -> Int { @top - @bottom }
+pub fn Area.width(self) -> Int { @right - @left }
+pub fn Area.height(self) -> Int { @top - @bottom }
+
+pub fn Area.overlaps(self, other: Area) -> Bool {
+  @left < other.right and other.left < @right and @bottom < other.top and other.bottom < @top
+}
 
 // `width` and `height` are the size on paper or on screen, with their units.
-pub fn document(page: Page, width: Str, height: Str, title: Str, body: Html) -> Text {
+pub fn document(page: Area, width: Str, height: Str, title: Str, body: Html) -> Text {
   view = "{mm(page.left)} {mm(-page.top)} {mm(page.width())} {mm(page.height())}"
   svg: Html = """
     <svg xmlns="http://www.w3.org/2000/svg" width="{width}" height="{height}" viewBox="{view}" font-family="sans-serif">
@@ -35,7 +39,7 @@ pub fn rect(area: Rect) -> Html {
   box(area.left, area.top, area.right - area.left, area.top - area.bottom)
 }
 
-pub fn background(page: Page) -> Html { box(page.left, page.top, page.width(), page.height()) }
+pub fn background(page: Area) -> Html { box(page.left, page.top, page.width(), page.height()) }
 
 pub fn line(from_x: Int, from_y: Int, to_x: Int, to_y: Int) -> Html {
   """

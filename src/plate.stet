@@ -1,8 +1,9 @@
 // Draws the plate at full size. The group "cut" has its outline and holes, and nothing else.
 import markup
-import ./drawing { Page, label, line }
+import ./drawing { Area, label, line }
 import ./plan { Field, Plan }
-import ./report { dimensions, hole_number, mm }
+import ./report { dimensions, mm }
+import ./tags { Tag }
 
 // Sizes on paper, in microns. The default plate fits on A4 or Letter.
 const border = 10_000
@@ -15,7 +16,7 @@ const ink = "#1d4e89"
 
 pub fn draw(field: Field, made: Plan) -> Text {
   plate = field.instrument.plate_rect()
-  page = Page {
+  page = Area {
     left: plate.left - border,
     right: max(plate.right, plate.left + least_caption_width) + border,
     bottom: plate.bottom - caption_height,
@@ -26,7 +27,7 @@ pub fn draw(field: Field, made: Plan) -> Text {
   body: Html = """
     <g id="notes" fill="{ink}">
     {margin_guide(field)}
-    {numbers(field, made)}
+    {numbers(field, made, page)}
     {caption(field, made, page)}
     </g>
     <g id="cut">
@@ -53,26 +54,25 @@ fn margin_guide(field: Field) -> Html {
     """
 }
 
-// Each number lies along its own hole's stripe, where there's no other hole. Stars also get a name.
-fn numbers(field: Field, made: Plan) -> Html {
+// Stars also get a name. A tag that would meet another, or leave the page, keeps to its own stripe.
+fn numbers(field: Field, made: Plan, page: Area) -> Html {
+  holes = made.mask.holes
   size = min(field.instrument.slit.height, largest_number)
-  var on_right = List<Html>(), on_left = List<Html>()
-  for at, hole in made.mask.holes {
-    name = field.entries[hole.source].name
-    words = if hole.role is :target(_) { "{hole_number(at)}" } else { "{hole_number(at)} ({name})" }
-    if hole.center.x <= 0 {
-      on_right.push(label(hole.opening.right + size / 3, hole.center.y, size, words))
-    } else {
-      on_left.push(label(hole.opening.left - size / 3, hole.center.y, size, words))
-    }
-  }
+  wanted = List.filled_by(holes.size, at => {
+    name = field.entries[holes[at].source].name
+    Tag(holes, at, if holes[at].role is :target(_) { "" } else { " ({name})" }, size)
+  })
 
-  """
-    <g>{on_right}</g><g text-anchor="end">{on_left}</g>
-    """
+  areas = wanted.map(tag => tag.area())
+  tags.draw(wanted.map(tag => {
+    area = tag.area()
+    is_alone = areas.count(other => area.overlaps(other)) == 1
+    is_on_page = page.left <= area.left and area.right <= page.right
+    if is_alone and is_on_page { tag } else { tag.kept_on_stripe(field.instrument.plate_rect()) }
+  }))
 }
 
-fn caption(field: Field, made: Plan, page: Page) -> Html {
+fn caption(field: Field, made: Plan, page: Area) -> Html {
   left = page.left + border
   top = page.bottom + caption_height
   setup = "Center {field.pointing.center} · {field.pointing.scale} arcsec/mm · "

@@ -1,9 +1,10 @@
 // Draws the stripes as they'll lie on the detector, with a mark for each target that was left out.
 import markup
-import ./drawing { Page, box, label }
+import ./drawing { Area, box, label }
 import ./instrument { Hole }
 import ./plan { Field, Plan }
-import ./report { dimensions, hole_number, mm }
+import ./report { dimensions, mm }
+import ./tags { Tag }
 
 const paper = "#0d1321"
 const ink = "#dfe6f2"
@@ -20,12 +21,12 @@ const spectrum: Html = """
 
 // `view` has both the plate and the detector in it. The lettering is measured in `unit`, so that it
 // looks the same for an instrument of any size.
-data Layout { view: Page, unit: Int }
+data Layout { view: Area, unit: Int }
 
 fn layout_of(field: Field) -> Layout {
   plate = field.instrument.plate_rect()
   detector = field.instrument.detector_rect()
-  view = Page {
+  view = Area {
     left: min(plate.left, detector.left),
     right: max(plate.right, detector.right),
     bottom: min(plate.bottom, detector.bottom),
@@ -38,7 +39,7 @@ fn layout_of(field: Field) -> Layout {
 pub fn draw(field: Field, made: Plan) -> Text {
   layout = layout_of(field)
   unit = layout.unit
-  page = Page {
+  page = Area {
     left: -108 * unit,
     right: 108 * unit,
     bottom: layout.view.bottom - 14 * unit,
@@ -70,19 +71,13 @@ pub fn draw(field: Field, made: Plan) -> Text {
 
 fn stripes(holes: [Hole]) -> List<Html> { holes.map(hole => drawing.rect(hole.stripe)) }
 
-fn names(field: Field, made: Plan, unit: Int) -> List<Html> {
-  var labels = List<Html>()
-  for at, hole in made.mask.holes {
-    size = min((hole.stripe.top - hole.stripe.bottom) * 85 / 100, 3 * unit)
-    full = "{hole_number(at)} · {field.entries[hole.source].name}"
-
-    // A character is about 0.6 of its size wide. The table has any name that doesn't fit here.
-    has_room = (full.char_count() + 1) * size * 6 / 10 <= hole.stripe.right - hole.opening.right
-    words = if has_room { full } else { "{hole_number(at)}" }
-    labels.push(label(hole.opening.right + size / 2, hole.center.y, size, words))
-  }
-
-  labels
+// These are black, so they only show on a stripe.
+fn names(field: Field, made: Plan, unit: Int) -> Html {
+  holes = made.mask.holes
+  tags.draw(List.filled_by(holes.size, at => {
+    wanted = Tag(holes, at, " · {field.entries[holes[at].source].name}", 3 * unit)
+    wanted.kept_on_stripe(field.instrument.detector_rect())
+  }))
 }
 
 fn left_out(field: Field, made: Plan, layout: Layout) -> List<Html> {

@@ -38,3 +38,9 @@ test "the number of a star at the detector's edge is written on the part of its 
     else panic("the number is the first text")
   expect from_x.cut('"').0.to_float() is some(x) and x < 0.053
 }
+
+test "a target's name is written on its stripe, if there's room" {
+  field = toy_field([entry("a", :target(1), 0, 20), entry("far too long", :target(1), 0, -20)])
+  svg = draw(field, plan.make(field, [0]))
+  expect svg.contains(">1 · a</text>") and svg.contains(">2</text>")
+}

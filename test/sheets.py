@@ -123,9 +123,10 @@ def inked(text, svg):
     x, y, size = (microns(text.get(key)) for key in ("x", "y", "font-size"))
     columns = sum(1 + (unicodedata.east_asian_width(char) == "W") for char in text.text)
     width = 0.603 * size * columns
-    if any(text in group for group in svg.iterfind(".//*[@text-anchor='end']")):
-        x -= width
-    return (x, x + width, -y - 0.21 * size, -y + 0.76 * size)
+    assert text in svg.find(".//*[@font-family='monospace']").iter()
+    ends_at_x = any(text in group for group in svg.iterfind(".//*[@text-anchor='end']"))
+    left, right = (x - width, x) if ends_at_x else (x, x + width)
+    return (left, right, -y - 0.21 * size, -y + 0.76 * size)
 
 
 def rows(table):
