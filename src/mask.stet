@@ -29,7 +29,12 @@ pub fn Mask.total(self) -> Int {
   @holes.sum(hole => hole.role.priority())
 }
 
-pub fn Mask.slit_count(self) -> Int { @holes.count(hole => hole.role is :target(_)) }
+pub fn Mask.slit_count(self) -> Int {
+  // Every hole that isn't a star's is a slit.
+  claim result + @holes.count(hole => hole.role is :required_star | :spare_star) == @holes.size
+
+  @holes.count(hole => hole.role is :target(_))
+}
 
 // Each hole is the one that its source should have, and no two clash.
 spec fn can_be_cut(instrument: Instrument, sources: [Source], holes: [Hole]) -> Bool {
