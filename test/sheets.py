@@ -4,6 +4,7 @@
 Nothing here comes from the program's code. Positions are worked out again, with vectors. Lengths
 are in microns, and a rectangle is (left, right, bottom, top), with y up.
 """
+import cmath
 import collections
 import dataclasses
 import functools
@@ -198,6 +199,22 @@ def check_numbers(svg, form, cut, setup):
     return [inked(text, svg) for _, _, text in labels]
 
 
+def check_compass(path, setup, rotation):
+    """Each arm points to where light from that side of the center falls, and has its letter."""
+    svg = xml.parse(path).getroot()
+    arms = svg.find(".//*[@stroke-linecap]")
+    letters = [text for text in svg.iter(SVG + "text") if text.text in ("N", "E")]
+    assert len(arms) == 2 and [text.text for text in letters] == ["N", "E"]
+    for arm, letter, side in zip(arms, letters, ((0, 0.01), (0.01, 0))):
+        x, y = on_plate(near(setup.center, *side, 0), setup, rotation)
+        start, end = (complex(microns(arm.get(f"x{i}")), -microns(arm.get(f"y{i}"))) for i in "12")
+        baseline = complex(microns(letter.get("x")), -microns(letter.get("y")))
+        for tip in end, baseline + 0.36j * microns(letter.get("font-size")):
+            # Each end is rounded to a micron, and so is the place of the light.
+            slack = 1.5 / abs(tip - start) + 1 / math.hypot(x, y) + 0.002
+            assert abs(cmath.phase((tip - start) / complex(x, y))) <= slack, (path, rotation)
+
+
 def check_entries(entry_rows, entries, setup, rotation):
     """Checks each target's row and each star's. Returns the holes that were cut, by name."""
     holes = {name: hole_for(entry, setup, rotation) for name, entry in entries.items()}
@@ -328,6 +345,8 @@ def check(entries, setup):
     rotation = float(chosen[0].rstrip("°"))
     cut = check_entries(rows(target_table) + rows(star_table), entries, setup, rotation)
     check_drawings(cut, entries, setup)
+    for path in "mask/plate.svg", "mask/stripes.svg":
+        check_compass(path, setup, rotation)
 
     # The chosen rotation is the first with the highest total, and that's the total of the slits.
     slits = [entries[name].rank for name in cut if is_target(entries[name])]
