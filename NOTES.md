@@ -11,6 +11,11 @@
   defaults belong to no real instrument.
 - **Does an alignment star make a stripe?** Its light goes through the same grating, so here it
   does, and nothing may overlap that stripe. But it may run off the detector, since nobody measures it.
+- **Is a good mask enough when a field is crowded?** There the rotations are compared by the best
+  masks that were found, so another rotation may have a better one, and the output says so. The
+  alternatives are to refuse such a field, or to search for as long as it takes.
+- **May stripes touch, or a hole reach the plate's edge?** `--gap` and `--margin` have to be at least
+  a micron, so 0 is refused. The spec only rules out overlap.
 
 ## Rules that must always hold
 
@@ -39,5 +44,6 @@
   The list of stars may be just a header.
 - A run that's refused leaves the folder's earlier sheets alone. One that fails while saving may
   leave some sheets missing. Neither list is ever overwritten.
-- Places and sizes are rounded to a micron. To keep the arithmetic in range, a length can be at most
-  a kilometer, and a priority at most a billion.
+- Places, and sizes that are given in arcseconds, are rounded to a micron. A size in millimeters or a
+  rotation with more than three decimal places is refused. To keep the arithmetic in range, a length
+  can be at most a kilometer, and a priority at most a billion.

@@ -27,7 +27,8 @@ your own instrument's `--plate` and `--detector`, both in millimeters at the pla
 these and the other options, with their defaults.
 
 It exits with 1 if no rotation suits the required stars, with 2 for a bad option or list, and with 3
-if it couldn't save.
+if it couldn't save. If the sheets were saved but its two lines couldn't be printed, it exits with
+101, or with 141 for a closed pipe.
 
 When hundreds of targets compete with their neighbors across many short stripes, or there are many
 thousands of targets, there may be too many selections to compare. It then makes a good one, and says
@@ -62,17 +63,19 @@ Of the files, it's proved that none is changed until a mask has been made.
 
 ## What's only tested
 
-- That ordinary fields aren't marked as crowded, and how good a crowded rotation's total is. It's
-  compared with taking the targets in order of priority, and on five fields with the best total.
+- That ordinary fields, and sparse ones with short stripes, aren't marked as crowded.
+- How good a crowded rotation's total is. It's compared with taking the targets in order of priority,
+  and on five fields with the best total.
 - Reading the lists and options, finding the default center, and projecting the sky onto the plate.
 - Writing the table, the drawings and the two lines that are printed. That includes saying "No mask
   ... has a higher total" only when no rotation is marked as crowded.
 - That a failing disk, a power cut or a second run never leaves sheets of two masks in one folder,
   and that neither list is overwritten.
 
-`test/sheets.py` runs the built program on clusters of up to 10,000 targets, and on 200 tiny
-instruments of odd and even sizes. It works out every place, hole and reason by itself, and the best
-total at each rotation that isn't crowded, and compares the saved files with those.
+`test/sheets.py` runs the built program on clusters of up to 10,000 targets, on sparse fields, and on
+200 tiny instruments of odd and even sizes. It works out every place, hole and reason by itself, and
+the best total at each rotation that isn't crowded, and compares the saved files with those. It also
+checks the compasses, and that no number on a drawing covers another or is hidden.
 
 No rule above rests on a check at run time. Indexes and sums that aren't proved to be in range are
 checked as the program runs, and a failure there would stop it.
