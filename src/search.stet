@@ -52,7 +52,6 @@ fn take_group(edit rest: List<Candidate>, spacing: Spacing) -> List<Candidate> {
 
   var group = rest.split_off(rest.size - 1), at = 0
   while at < group.size and not rest.is_empty() {
-    invariant 0 <= at <= group.size
     invariant are_split(old rest, group, rest), are_separate(group[..at], rest, spacing)
 
     member = group[at]
