@@ -2,48 +2,56 @@
 
 ## Open questions about the spec
 
-- **Is a target's rank a weight or a place in a queue?** The spec adds priorities up, so they're
-  weights here: larger is better, and two targets of 3 beat one of 5. A list in which 1 means "most
-  wanted" has to be turned around first.
-- **Which face of the plate does the cutter see?** The plate is drawn as the sky looks: at rotation
-  0, north is up and east is left. An instrument that mirrors the field needs the drawing flipped.
-- **How large are the plate and the detector?** The spec doesn't say, so they're options, whose
-  defaults belong to no real instrument.
-- **Does an alignment star make a stripe?** Its light goes through the same grating, so here it
-  does, and nothing may overlap that stripe. But it may run off the detector, since nobody measures it.
-- **Is a good mask enough when a field is crowded?** There the rotations are compared by the best
-  masks that were found, so another rotation may have a better one, and the output says so. The
-  alternatives are to refuse such a field, or to search for as long as it takes.
-- **May stripes touch, or a hole reach the plate's edge?** `--gap` and `--margin` have to be at least
-  a micron, so 0 is refused. The spec only rules out overlap.
+None.
 
 ## Rules that must always hold
+
+Rules 1 to 6 hold for a single mask, and for every mask of a set.
 
 1. No two stripes overlap, whether they come from targets or from stars.
 2. Each required alignment star has a hole of its own, or else no mask is made.
 3. Every hole is on the plate, and every chosen target's whole stripe is on the detector.
 4. No rotation that was tried has a higher total priority than the one that's chosen. Unless the
    output says that the field was crowded, neither has any mask that could be made at one of them.
+   In a set, this compares masks of the targets that are still waiting.
 5. Every target is listed exactly once, with its slit number or a true reason why it was left out.
 6. The plate is drawn at full size, with each hole where its object's light falls.
-7. The plate, the preview and the table in a folder all describe the same mask.
+7. A mask's plate, preview and table all describe the same mask.
+8. No target gets more slits than its visits, or two on one mask, and the index agrees with the plates.
+9. A folder never holds sheets of two runs, even after a failure.
+10. Neither list is ever replaced or removed, and no file but a sheet is touched.
 
 ## Other rules that a user would notice
 
-- Of rotations with the same total, the first in the list wins. One that's listed twice is tried once,
-  even as 0 and 360.
+- A priority is a weight, and not a place in a queue: two targets of 3 beat one of 5.
+- The plate is drawn as the sky looks: at rotation 0, north is up and east is left.
+- The default sizes of the plate and the detector belong to no real instrument.
+- A star makes a stripe too, which nothing may overlap. But it may run off the detector.
+- In a crowded field, the rotations are compared by the best masks that were found.
+- `--gap` and `--margin` have to be at least a micron, so 0 is refused.
+- Of rotations with the same total, the first that has a slit wins, or the first if none has. One
+  that's listed twice is tried once, even as 0 and 360.
 - A stripe is centered on its hole, runs across the plate, and is as tall as the hole.
-- Without `--center`, the plate points at the median of the targets, at every rotation.
-- Slits are numbered from the top of the plate down. The required stars' holes follow, and then the spares'.
+- Without `--center`, the plate points at the median of the whole list of targets, at every rotation
+  and on every mask of a set.
+- Slits are numbered from 1 on each mask, from the top of the plate down. The required stars' holes
+  follow, and then the spares'.
 - On the drawings, each number is beside its hole, toward the middle. Where it would cover another
   hole or number, or leave its stripe in the preview, it loses its name and then shrinks.
 - A target of priority 0 adds nothing to the total, but gets a slit if there's room.
-- A mask on which no target fits is still saved, and its table says why.
+- A single mask, or the first of a set, is saved even if no target fits, and its table says why. A
+  set ends early when no waiting target can get a slit at any rotation.
+- A target is waiting until it has as many slits as visits. Its priority is the same on each mask,
+  however many visits it has left. Spare stars are tried afresh on each mask.
+- A target fits at no rotation if it would get no slit even as the only target. So a required star's
+  stripe can rule it out, and a rotation that doesn't suit the required stars doesn't count.
+- In a set, each table's second line and its rotations' totals are about the targets that were
+  waiting. Those already done are listed among the others that were left out, by priority.
 - One bad row, a name that's used twice in a list, or a list with no targets refuses the whole run.
-  So does a column that's read and is there twice. Other columns are ignored, whatever they're called.
-  The list of stars may be just a header.
+  So does a column that's read and is there twice. Other columns are ignored, whatever they're called,
+  and without `--masks` that includes `visits`. The list of stars may be just a header.
 - A run that's refused leaves the folder's earlier sheets alone. One that fails while saving may
-  leave some sheets missing. Neither list is ever overwritten.
+  leave some sheets missing, but then it leaves no index that names them.
 - Places, and sizes that are given in arcseconds, are rounded to a micron. A size in millimeters or a
   rotation with more than three decimal places is refused. To keep the arithmetic in range, a length
   can be at most a kilometer, and a priority at most a billion.
