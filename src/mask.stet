@@ -36,6 +36,12 @@ pub fn Mask.slit_count(self) -> Int {
   @holes.count(hole => hole.role is :target(_))
 }
 
+pub fn Mask.has_slit(self) -> Bool {
+  claim result == any hole in @holes { hole.role is :target(_) }
+
+  @slit_count() > 0
+}
+
 // Each hole is the one that its source should have, and no two clash.
 spec fn can_be_cut(instrument: Instrument, sources: [Source], holes: [Hole]) -> Bool {
   (every hole in holes {

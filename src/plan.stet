@@ -99,12 +99,19 @@ pub fn make(field: Field, rotations: [Rotation]) -> Plan {
   claim if succeeds { tell_of(result.trials, field, rotations) }
   claim if fails NoMask { trials } { tell_of(trials, field, rotations) }
 
-  // Of rotations that tie, the first one wins.
+  // Of rotations that tie, the first that has a slit wins, or the first if none has.
   claim if succeeds {
     every i, rotation in rotations {
       if not rotations[..=i].has(result.rotation) and field.mask_at(rotation) returns earlier {
-        earlier.total() < result.mask.total()
+        earlier.total() < result.mask.total() or not earlier.has_slit() and result.mask.has_slit()
       }
+    }
+  }
+
+  // Nobody is given an empty plate when another rotation has a slit.
+  claim if succeeds {
+    every rotation in rotations {
+      if field.mask_at(rotation) returns other and other.has_slit() { result.mask.has_slit() }
     }
   }
 
@@ -124,12 +131,18 @@ pub fn make(field: Field, rotations: [Rotation]) -> Plan {
 
     score = Score { total: tried.total(), slits: tried.slit_count(), is_best: tried.is_best }
     trials.push(Trial { rotation, verdict: :usable(score) })
-    if best is some((_, leader)) and leader.total() >= score.total { continue }
+    if best is some((_, leader)) and not beats(tried, leader) { continue }
     best = (rotation, tried)
   }
 
   (rotation, winner) = best else fail NoMask { trials }
   Plan { rotation, mask: winner, trials }
+}
+
+// Targets of priority 0 add nothing to the total, but their slits still beat an empty plate.
+fn beats(rival: Mask, leader: Mask) -> Bool {
+  if rival.total() != leader.total() { return rival.total() > leader.total() }
+  rival.has_slit() and not leader.has_slit()
 }
 
 // Whether the search ruled out a higher total at every rotation.

@@ -16,6 +16,16 @@ test "the rotation with the highest total wins, and the first of a tie" {
   ]
 }
 
+test "of rotations that tie, the first that has a slit wins, or the first if none has" {
+  // This is too high for the detector until the plate is turned.
+  high = entry("high", :target(0), 0, 45)
+  expect make(toy_field([high]), [0, 90, -90]).rotation == 90
+  expect make(toy_field([high]), [180, 0]).rotation == 180
+
+  // More slits don't break a tie.
+  expect make(toy_field([high, entry("middle", :target(0), 0, 0)]), [0, 90]).rotation == 0
+}
+
 test "a rotation that loses a required star never wins, however good its targets" {
   field = toy_field(row() + [entry("star", :required_star, 50, 20)])
   made = make(field, [90, 0])

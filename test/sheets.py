@@ -348,9 +348,11 @@ def check(entries, setup):
     for path in "mask/plate.svg", "mask/stripes.svg":
         check_compass(path, setup, rotation)
 
-    # The chosen rotation is the first with the highest total, and that's the total of the slits.
+    # The chosen rotation has the highest total, and that's the total of the slits. Of those that
+    # tie, it's the first with a slit, if any has one.
     slits = [entries[name].rank for name in cut if is_target(entries[name])]
-    assert chosen is max((row for row in trials if row[2] != "-"), key=lambda row: int(row[2]))
+    usable = (row for row in trials if row[2] != "-")
+    assert chosen is max(usable, key=lambda row: (int(row[2]), row[1] != "0"))
     assert chosen[1:3] == [str(len(slits)), str(sum(slits))]
     stars = len(cut) - len(slits)
     assert summary.splitlines()[0] == (
