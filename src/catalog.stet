@@ -5,7 +5,12 @@ import unicode
 import ./instrument { Priority, Role }
 import ./sky
 
-pub data Entry { name: Text, position: sky.Position, role: Role }
+pub const most_masks = 20
+
+pub type MaskCount = Int where 1 <= it <= most_masks, "has to be from 1 to 20"
+
+// `visits` is the number of masks that a target is wanted on. It means nothing for a star.
+pub data Entry { name: Text, position: sky.Position, role: Role, visits: MaskCount = 1 }
 pub data BadList { message: Text }
 
 data TargetRow { name: Text, ra: Text, dec: Text, priority: Int }

@@ -17,12 +17,13 @@ pub type Priority = Int where 0 <= it <= 1_000_000_000
 pub type Role = target(Priority) | required_star | spare_star
 
 // A target or a star at one rotation. It has no place if its light comes nowhere near the plate.
-pub data Source { role: Role, place: Point? }
+// A target is done once earlier masks have given it all the slits that it's wanted for.
+pub data Source { role: Role, place: Point?, is_done: Bool = false }
 
 // `opening` is cut out of the plate, and lights `stripe` on the detector.
 pub data Hole { source: Size, role: Role, center: Point, opening: Rect, stripe: Rect }
 
-pub type Misfit = off_plate | off_detector
+pub type Misfit = off_plate | off_detector | done
 pub type Fit = fits(Hole) | misfit(Misfit)
 
 // What a hole adds to the mask's total.
@@ -50,17 +51,23 @@ pub fn Instrument.fit(self, sources: [Source], index: Size) -> Fit {
   }
 
   // A source is only refused if its hole breaks a rule, and the reason names that rule.
-  claim if sources[index].place is none { result == :misfit(:off_plate) }
+  claim sources[index].is_done == (result == :misfit(:done))
+  claim if sources[index].place is none and not sources[index].is_done {
+    result == :misfit(:off_plate)
+  }
+
   claim every hole: Hole {
     if hole.source == index and hole.is_for(sources) and @is_in_shape(hole) {
       match result {
         :fits(fitting) => fitting == hole
         :misfit(:off_plate) => not @is_on_plate(hole)
         :misfit(:off_detector) => @is_on_plate(hole) and not @is_recorded(hole)
+        :misfit(:done) => false
       }
     }
   }
 
+  if sources[index].is_done { return :misfit(:done) }
   role = sources[index].role
   center = sources[index].place else return :misfit(:off_plate)
   extent = if role is :target(_) { @slit } else { Extent { width: @star_box, height: @star_box } }
@@ -74,9 +81,13 @@ pub fn Instrument.fit(self, sources: [Source], index: Size) -> Fit {
   :fits(Hole { source: index, role, center, opening, stripe })
 }
 
-// The hole is of its source's kind, and its center is where that source's light falls.
+// The hole is of its source's kind, and its center is where that source's light falls. No hole is
+// for a target that's done.
 pub spec fn Hole.is_for(self, sources: [Source]) -> Bool {
-  @source < sources.size and @role == sources[@source].role and sources[@source].place == @center
+  @source < sources.size
+    and @role == sources[@source].role
+    and sources[@source].place == @center
+    and not sources[@source].is_done
 }
 
 // All that's asked of one hole.

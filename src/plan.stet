@@ -8,7 +8,15 @@ import ./search
 import ./sky { Pointing, Rotation }
 
 // All that decides a mask, apart from the rotation.
-pub data Field { instrument: Instrument, pointing: Pointing, entries: List<Entry> }
+pub data Field {
+  instrument: Instrument,
+  pointing: Pointing,
+  entries: List<Entry>,
+  earlier: List<Mask> = [],  // the masks of its set that have been made for these entries
+}
+
+// A hole in one of the earlier masks. Both numbers are positions.
+pub data Slit { mask: Size, hole: Size }
 
 pub data Score { total: Int, slits: Int, is_best: Bool }
 pub type Verdict = usable(Score) | unusable(Unusable)
@@ -20,15 +28,39 @@ pub data Plan { rotation: Rotation, mask: Mask, trials: List<Trial> }
 // Each rotation failed, because of the required stars.
 pub data NoMask { trials: List<Trial> }
 
+// The field as the next mask finds it, when these are the plans so far.
+pub fn Field.after(self, plans: [Plan]) -> Field {
+  Field { ..self, earlier: plans.map(made => made.mask) }
+}
+
+// The slits that an entry has had so far, in the order of the masks.
+pub fn Field.slits_of(self, index: Size) -> List<Slit> {
+  var slits = List<Slit>()
+  for at, made in @earlier {
+    if made.outcomes[index] is :cut(hole) { slits.push(Slit { mask: at, hole }) }
+  }
+
+  slits
+}
+
+pub fn Field.is_done(self, index: Size) -> Bool {
+  entry = @entries[index]
+  entry.role is :target(_)
+    and @earlier.count(made => made.outcomes[index] is :cut(_)) >= entry.visits
+}
+
 pub fn Field.sources(self, rotation: Rotation) -> List<Source> {
   claim result.size == @entries.size
   claim every i, entry in @entries {
-    result[i].role == entry.role and result[i].place == @pointing.place(entry.position, rotation)
+    result[i].role == entry.role
+      and result[i].place == @pointing.place(entry.position, rotation)
+      and result[i].is_done == @is_done(i)
   }
 
-  @entries.map(entry => Source {
-    role: entry.role,
-    place: @pointing.place(entry.position, rotation),
+  List.filled_by(@entries.size, index => Source {
+    role: @entries[index].role,
+    place: @pointing.place(@entries[index].position, rotation),
+    is_done: @is_done(index),
   })
 }
 

@@ -44,3 +44,20 @@ test "one crowded rotation is enough to leave the best total in doubt" {
   crowded = Trial { rotation: 0, verdict: :usable(Score { total: 1, slits: 1, is_best: false }) }
   expect not Plan { ..made, trials: made.trials + [crowded] }.is_best()
 }
+
+test "a target gives up its place once it has as many slits as visits, and a star never does" {
+  first = toy_field([
+    Entry { ..entry("twice", :target(5), 0, 0), visits: 2 },
+    entry("once", :target(1), 5, 0),
+    entry("guide", :required_star, 0, 30),
+    entry("spare", :spare_star, 0, -30),
+  ])
+  one = make(first, [0])
+  two = make(first.after([one]), [0])
+  expect two.mask.outcomes == [:cut(0), :blocked_by(0), :cut(1), :cut(2)]
+
+  third = first.after([one, two])
+  expect make(third, [0]).mask.outcomes == [:misfit(:done), :cut(0), :cut(1), :cut(2)]
+  expect third.slits_of(0) == [Slit { mask: 0, hole: 0 }, Slit { mask: 1, hole: 0 }]
+  expect third.slits_of(1).is_empty()
+}

@@ -1,4 +1,5 @@
-// Draws the stripes as they'll lie on the detector, with a mark for each target that was left out.
+// Draws the stripes as they'll lie on the detector, with a mark for each waiting target that was
+// left out.
 import markup
 import ./drawing { Area, box, label }
 import ./instrument { Hole }
@@ -85,7 +86,8 @@ fn left_out(field: Field, made: Plan, layout: Layout) -> List<Html> {
   radius = min(layout.unit / 2, field.instrument.slit.height / 5)
   var marks = List<Html>()
   for index, source in field.sources(made.rotation) {
-    if source.role is not :target(_) or made.mask.outcomes[index] is :cut(_) { continue }
+    if source.role is not :target(_) or source.is_done { continue }
+    if made.mask.outcomes[index] is :cut(_) { continue }
     place = source.place else continue
     if view.left <= place.x <= view.right and view.bottom <= place.y <= view.top {
       marks.push(dot(place.x, place.y, radius))

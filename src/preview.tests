@@ -27,6 +27,13 @@ test "a target that was left out is marked, if it's in view" {
   expect group("left-out").contains(`cx="0.012" cy="-0.022"`)
 }
 
+test "a target that's done isn't marked" {
+  first = toy_field([entry("a", :target(2), 10, 20), entry("b", :target(1), 12, 22)])
+  second = first.after([plan.make(first, [0])])
+  expect draw(first, plan.make(first, [0])).contains(`cx="0.012"`)
+  expect not draw(second, plan.make(second, [0])).contains(`cx="0.01"`)
+}
+
 test "the number of a star at the detector's edge is written on the part of its stripe that shows" {
   field = plan.Field {
     ..toy_field([entry("guide", :required_star, 50, 0)]),

@@ -9,6 +9,9 @@ import ./sky { Rotation }
 // The number that people see for the hole at this position in a mask.
 pub fn hole_number(at: Size) -> Int { at + 1 }
 
+// The number that people see for the mask at this position in a set.
+pub fn mask_number(at: Size) -> Int { at + 1 }
+
 pub fn degrees(rotation: Rotation) -> Text { "{rotation.text().without_trailing_zeros()}°" }
 
 // In millimeters, with no more places than it needs.
@@ -19,6 +22,7 @@ pub fn dimensions(extent: Extent) -> Text { "{mm(extent.width)} x {mm(extent.hei
 // What was chosen, in a line.
 pub fn headline(field: Field, made: Plan) -> Text {
   targets = field.entries.count(entry => entry.role is :target(_))
+    - made.mask.outcomes.count(outcome => outcome is :misfit(:done))
   slits = made.mask.slit_count()
   stars = made.mask.holes.size - slits
   "Rotation {degrees(made.rotation)}: {slits} of {targets.with_noun("target", "targets")}, "
@@ -122,7 +126,7 @@ fn entry_row(field: Field, made: Plan, index: Size) -> List<Text> {
       ["{hole_number(at)}"] + about + [millimeters(center.x).text(), millimeters(center.y).text()]
     }
     :blocked_by(at) => left_out_row(about, "stripe too close to {hole_name(field, made, at)}")
-    :misfit(reason) => left_out_row(about, misfit_words(reason))
+    :misfit(reason) => left_out_row(about, misfit_words(field, index, reason))
   }
 }
 
@@ -134,9 +138,15 @@ pub fn hole_name(field: Field, made: Plan, at: Size) -> Text {
   "{kind} {hole_number(at)} ({field.entries[hole.source].name})"
 }
 
-table misfit_words(reason: Misfit) -> Str {
-  :off_plate    => "off the usable plate"
-  :off_detector => "runs off the detector"
+fn misfit_words(field: Field, index: Size, reason: Misfit) -> Text {
+  match reason {
+    :off_plate => "off the usable plate"
+    :off_detector => "runs off the detector"
+    :done => {
+      numbers = field.slits_of(index).map(slit => "{mask_number(slit.mask)}")
+      "done on {if numbers.size == 1 { "mask" } else { "masks" }} {numbers.join(", ")}"
+    }
+  }
 }
 
 pub fn rotation_table(field: Field, trials: [Trial], chosen: Rotation?) -> Text {
@@ -159,7 +169,8 @@ pub fn rotation_table(field: Field, trials: [Trial], chosen: Rotation?) -> Text 
 
 fn unusable_words(field: Field, reason: Unusable) -> Text {
   match reason {
-    :star_misfit(star, misfit) => "required star {field.entries[star].name}: {misfit_words(misfit)}"
+    :star_misfit(star, misfit) =>
+      "required star {field.entries[star].name}: {misfit_words(field, star, misfit)}"
     :stars_clash(first, second) => {
       names = "{field.entries[first].name} and {field.entries[second].name}"
       "required stars {names}: stripes too close"

@@ -1,4 +1,5 @@
 import random
+import ./catalog { Entry }
 import ./samples { entry, toy_field }
 
 test "the whole table, with every reason for leaving something out" {
@@ -39,6 +40,28 @@ test "the whole table, with every reason for leaving something out" {
     Rotation  Slits  Total  Note
           0°      2      6  chosen
          90°      -      -  required star guide: off the usable plate
+
+    """
+}
+
+test "a target that's done is listed with its masks, and isn't counted as waiting" {
+  first = toy_field([
+    entry("last", :target(2), 0, 10),
+    entry("far", :target(3), 200, 0),
+    entry("once", :target(1), 0, -20),
+    Entry { ..entry("twice", :target(5), 5, 10), visits: 2 },
+  ])
+  one = plan.make(first, [0])
+  field = first.after([one, plan.make(first.after([one]), [0])])
+
+  made = plan.make(field, [0])
+  expect headline(field, made) == "Rotation 0°: 1 of 2 targets, total priority 2, 0 alignment stars"
+  expect target_table(field, made) == """
+    Slit  Target  Priority         RA        Dec   x mm   y mm  Left out because
+       1  last           2  10.000000   0.001000  0.000  0.010
+       -  twice          5   9.999500   0.001000                done on masks 1, 2
+       -  far            3   9.980000   0.000000                off the usable plate
+       -  once           1  10.000000  -0.002000                done on mask 1
 
     """
 }
