@@ -187,6 +187,14 @@ pub spec fn Unusable.is_true_of(self, instrument: Instrument, sources: [Source])
   }
 }
 
+// For each source, whether it's a target that would get a slit if it were the only one.
+pub fn fit_alone(instrument: Instrument, sources: [Source]) -> List<Bool> {
+  var fits = List.filled(sources.size, false)
+  stars = required_holes(instrument, sources) catch _ { return fits }
+  for candidate in candidates(instrument, sources, stars) { fits[candidate.source] = true }
+  fits
+}
+
 fn required_holes(instrument: Instrument, sources: [Source]) -> List<Hole> {
   claim if succeeds { can_be_cut(instrument, sources, result) }
   claim if succeeds { has_required_stars(sources, result) }

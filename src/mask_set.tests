@@ -44,6 +44,25 @@ test "there's no set if no rotation suits the required stars" {
   expect make(field, [0, 90], 5) fails plan.NoMask { .. }
 }
 
+test "a target fits at no rotation if only the stars and the edges keep it out" {
+  field = toy_field([
+    Entry { ..entry("faint", :target(9), 0, 0), visits: 2 },
+    entry("guide", :required_star, 50, 20),
+    entry("beaten", :target(1), 2, 0),
+    entry("alone", :target(1), 0, -30),
+    entry("dazzled", :target(1), 45, 20),
+    entry("high", :target(1), 0, 45),  // It fits at 90, where the star doesn't.
+    entry("spare", :spare_star, 0, 1),
+  ])
+  expect make(field, [0, 90], 1).targets == [
+    Progress { source: 0, slits: [Slit { mask: 0, hole: 0 }], status: :needs_another_mask },
+    Progress { source: 2, slits: [], status: :needs_another_mask },
+    Progress { source: 3, slits: [Slit { mask: 0, hole: 1 }], status: :done },
+    Progress { source: 4, slits: [], status: :fits_at_no_rotation },
+    Progress { source: 5, slits: [], status: :fits_at_no_rotation },
+  ]
+}
+
 fn random_entries(seed: u32) -> List<Entry> {
   var rng = random.new(seed)
   List.filled_by(3 + rng.below(20), index => {
@@ -79,4 +98,26 @@ test "each mask is the one that cutting the list by hand would give" (seed: u32,
   set = make(toy_field(random_entries(seed)), tried, most)
   expect names(set) == expected
   expect set.plans.map(made => made.rotation) == rotations
+}
+
+test "a status agrees with the plates, and with trying that target alone" (
+  seed: u32,
+  most: MaskCount,
+) {
+  entries = random_entries(seed)
+  set = make(toy_field(entries), tried, most)
+  expect set.targets.size == entries.size - 2
+  for at, target in set.targets {
+    expect target.source == at + 2
+    holes = set.plans.sum(made => made.mask.holes.count(hole => hole.source == target.source))
+    wanted = entries[target.source]
+    expect target.slits.size == holes and holes <= wanted.visits
+    expect target.slits.all(
+      slit => set.plans[slit.mask].mask.holes[slit.hole].source == target.source
+    )
+
+    alone = plan.make(toy_field([entries[0], entries[1], wanted]), tried)
+    expect (target.status == :done) == (holes == wanted.visits)
+    expect (target.status == :fits_at_no_rotation) == (alone.mask.slit_count() == 0)
+  }
 }
