@@ -4,7 +4,7 @@
 import cli
 import io
 import system
-import ./catalog { BadList, Entry }
+import ./catalog { BadList, Entry, most_masks }
 import ./options { Options }
 import ./plan { Field }
 import ./plate
@@ -20,6 +20,22 @@ claim before save(_, _, _, _) { plan.make returned _ and not save called }
 type Failure = no_mask(Text) | bad_input(Text) | not_saved(Text)
 
 data Sheet { name: Text, text: Text }
+
+const index_name = "index.csv"
+
+// A mask only has a number if it's one of a set.
+fn mask_sheet_names(number: Int?) -> [Text; 3] {
+  suffix: Text = if number is some(shown) { "-{shown}" } else { "" }
+  ["table{suffix}.txt", "stripes{suffix}.svg", "plate{suffix}.svg"]
+}
+
+// Every name that any run might have saved under.
+fn all_sheet_names() -> List<Text> {
+  var names: List<Text> = [index_name]
+  names.extend(mask_sheet_names(none))
+  for number in 1..=most_masks { names.extend(mask_sheet_names(number)) }
+  names
+}
 
 fn read_list(path: Path, name: Str, parse: fn(Str) -> List<Entry> fails BadList) -> List<Entry> {
   text = io.read_text(path) catch e { fail Failure.bad_input("{e.unquoted()}") }
@@ -39,20 +55,30 @@ fn read_field(given: Options) -> Field {
 }
 
 // The old sheets all go before any new one is written, and runs take turns. So whatever goes wrong,
-// nobody finds one mask's plate beside another's table.
+// nobody finds one run's plate beside another's table.
 fn save(sheets: [Sheet], folder: Path, targets: Path, stars: Path) {
   claim before io.remove(_, _) { io.lock returned _ and not io.save called }
+  claim before io.save(_, _, _) { io.sync returned _ }
 
   io.make_folders(folder)
   _lock = io.lock("{folder}/")
-  for sheet in sheets {
-    path: Path = "{folder}/{sheet.name}"
+  names = all_sheet_names()
+  for name in names {
+    path: Path = "{folder}/{name}"
     if io.is_same_file(path, targets) or io.is_same_file(path, stars) {
-      fail Failure.bad_input("saving {sheet.name} in --out would replace one of the lists")
+      fail Failure.bad_input(
+        if sheets.any(sheet => sheet.name == name) {
+          "saving {name} in --out would replace one of the lists"
+        } else {
+          "clearing {name} from --out would remove one of the lists"
+        }
+      )
     }
   }
 
-  for sheet in sheets { io.remove("{folder}/{sheet.name}") }
+  // The index is gone for good before any sheet that it names. The rest share one sync.
+  for name in names { io.remove("{folder}/{name}", durable: name == index_name) }
+  io.sync(folder)
   for sheet in sheets { io.save("{folder}/{sheet.name}", sheet.text) }
 }
 
@@ -62,10 +88,11 @@ fn run(given: Options) {
     fail Failure.no_mask(report.rotation_table(field, refusal.trials, none))
   }
 
+  [table_name, preview_name, plate_name] = mask_sheet_names(none)
   sheets = [
-    Sheet { name: "table.txt", text: report.full_text(field, made) },
-    Sheet { name: "stripes.svg", text: preview.draw(field, made) },
-    Sheet { name: "plate.svg", text: plate.draw(field, made) },
+    Sheet { name: table_name, text: report.full_text(field, made) },
+    Sheet { name: preview_name, text: preview.draw(field, made) },
+    Sheet { name: plate_name, text: plate.draw(field, made) },
   ]
   save(sheets, given.out.path(), given.targets.path(), given.stars.path()) catch io.Error(e) {
     fail Failure.not_saved("the sheets weren't all saved: {e.unquoted()}")

@@ -121,6 +121,32 @@ test "neither list is ever overwritten, and the other sheets stay too" with scen
   })
 }
 
+test "earlier sheets are cleared, whatever run made them, and nothing else is" with scenarios {
+  sheets: List<Text> = ["index.csv", "table-1.txt", "stripes-9.svg", "plate-20.svg"]
+  others: List<Text> = [
+    "plate-0.svg", "plate-21.svg", "plate-01.svg", "plate-1.txt", "index.csv.bak", "old/plate.svg",
+  ]
+  with_tool(() => {
+    for name in sheets + others { write_file("mask/{name}", "old") }
+    expect run_command(usual).exit_code == 0
+    expect sheets.all(name => read_file("mask/{name}") is none)
+    expect others.all(name => saved(name) == "old")
+  })
+}
+
+test "a list that has a sheet's name isn't cleared, and nor is anything else" with scenarios {
+  name = each("index.csv", "table-1.txt", "plate-20.svg")
+  (list, text) = each(("targets.csv", targets), ("stars.csv", stars))
+  with_tool(() => {
+    expect run_command(usual).exit_code == 0
+    write_file("mask/{name}", text)
+    before = folder_contents()
+    expect run_command(usual.replace(list, "mask/../mask/{name}"))
+      == refused("clearing {name} from --out would remove one of the lists")
+    expect saved(name) == text and folder_contents() == before
+  })
+}
+
 test "a run that's refused leaves the earlier sheets alone" with scenarios {
   with_tool(() => {
     expect run_command(usual).exit_code == 0
