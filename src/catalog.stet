@@ -14,21 +14,33 @@ pub data Entry { name: Text, position: sky.Position, role: Role, visits: MaskCou
 pub data BadList { message: Text }
 
 data TargetRow { name: Text, ra: Text, dec: Text, priority: Int }
+data VisitsRow { visits: Int? }
 data StarRow { name: Text, ra: Text, dec: Text, required: Bool? }
 
 TargetRow is csv.Csv
+VisitsRow is csv.Csv
 StarRow is csv.Csv
 
-pub fn read_targets(text: Str) -> List<Entry> {
-  targets = read_rows(text, csv.column_names<TargetRow>(), reader => {
+// Without `reads_visits`, that column is ignored like any other.
+pub fn read_targets(text: Str, reads_visits: Bool = false) -> List<Entry> {
+  var columns = csv.column_names<TargetRow>()
+  if reads_visits { columns.extend(csv.column_names<VisitsRow>()) }
+  targets = read_rows(text, columns, reader => {
     row = reader.decode<TargetRow>(csv.RecordOptions { trim_cells: true })
     priority = Priority.of(row.priority)
       else fail bad_line(reader.line, "priority must be from 0 to 1,000,000,000")
-    entry(reader.line, row.name, row.ra, row.dec, :target(priority))
+    target = entry(reader.line, row.name, row.ra, row.dec, :target(priority))
+    if reads_visits { Entry { ..target, visits: read_visits(reader) } } else { target }
   })
 
   if targets.is_empty() { fail BadList { message: "there are no targets" } }
   targets
+}
+
+fn read_visits(reader: csv.Reader) -> MaskCount {
+  row = reader.decode<VisitsRow>(csv.RecordOptions { trim_cells: true, allow_missing: ["visits"] })
+  MaskCount.of(row.visits else 1)
+    else fail bad_line(reader.line, "visits must be from 1 to {most_masks}")
 }
 
 // A star is required unless the list says that it isn't.

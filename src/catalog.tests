@@ -2,8 +2,8 @@ import random
 
 const header = "name,ra,dec,priority\n"
 
-fn refusal(text: Str) -> Text {
-  _ = read_targets(text) catch bad { return bad.message }
+fn refusal(text: Str, reads_visits: Bool = false) -> Text {
+  _ = read_targets(text, reads_visits) catch bad { return bad.message }
   "accepted"
 }
 
@@ -53,6 +53,25 @@ test "a column that's read can't be there twice" {
   expect refusal("name,ra,dec,priority,{twice}\na,1,2,3,4\n")
     == "line 1: two columns have the same name"
   expect read_stars("name,ra,dec,required,Required\na,1,2,yes,no\n") fails BadList { .. }
+}
+
+test "a target has one visit, unless its column says more" {
+  text = "name,ra,dec,priority, Visits\na,1,2,3,20\nb,1,2,3,\nc,1,2,3, \nd,1,2,3, 2 \ne,1,2,3,1\n"
+  expect read_targets(text, true).map(target => target.visits) == [20, 1, 1, 2, 1]
+  expect read_targets("{header}a,1,2,3\n", true)[0].visits == 1
+}
+
+test "bad visits are refused, but only if they're read" {
+  (columns, cells, message) = each(
+    ("visits", "0", "line 2: visits must be from 1 to 20"),
+    ("visits", "21", "line 2: visits must be from 1 to 20"),
+    ("visits", "1.5", "line 2: visits: must be a whole number"),
+    ("visits", "many", "line 2: visits: must be a whole number"),
+    ("visits,Visits", "2,2", "line 1: two columns have the same name"),
+  )
+  text = "name,ra,dec,priority,{columns}\na,1,2,3,{cells}\n"
+  expect refusal(text, true) == message
+  expect read_targets(text) == read_targets("{header}a,1,2,3\n")
 }
 
 test "a star is required unless it says no" {
