@@ -1,12 +1,13 @@
-// slitmask TARGETS STARS --scale ARCSEC_PER_MM --stripe MM --out FOLDER
+// slitmask TARGETS STARS --scale ARCSEC_PER_MM --stripe MM --out FOLDER [--masks N]
 //
-// Reads the two lists, plans the mask and saves the sheets. No other module touches a file.
+// Reads the two lists, plans the masks and saves the sheets. No other module touches a file.
 import cli
 import io
 import system
 import ./catalog { BadList, Entry, most_masks }
+import ./mask_set
 import ./options { Options }
-import ./plan { Field }
+import ./plan { Field, Plan }
 import ./plate
 import ./preview
 import ./report
@@ -20,6 +21,9 @@ claim before save(_, _, _, _) { plan.make returned _ and not save called }
 type Failure = no_mask(Text) | bad_input(Text) | not_saved(Text)
 
 data Sheet { name: Text, text: Text }
+
+// What a run saves, in order, and what it prints afterward.
+data Output { sheets: List<Sheet>, summary: Text }
 
 const index_name = "index.csv"
 
@@ -44,7 +48,10 @@ fn read_list(path: Path, name: Str, parse: fn(Str) -> List<Entry> fails BadList)
 
 fn read_field(given: Options) -> Field {
   instrument = given.instrument() catch bad { fail Failure.bad_input(bad.message) }
-  targets = read_list(given.targets.path(), given.targets.text(), catalog.read_targets)
+  targets = read_list(given.targets.path(), given.targets.text(), text => {
+    catalog.read_targets(text, reads_visits: given.masks is not none)
+  })
+
   stars = read_list(given.stars.path(), given.stars.text(), catalog.read_stars)
   center = given.center else sky.middle(targets.map(target => target.position))
   Field {
@@ -82,23 +89,41 @@ fn save(sheets: [Sheet], folder: Path, targets: Path, stars: Path) {
   for sheet in sheets { io.save("{folder}/{sheet.name}", sheet.text) }
 }
 
+fn mask_sheets(field: Field, made: Plan, number: Int?) -> List<Sheet> {
+  [table_name, preview_name, plate_name] = mask_sheet_names(number)
+  [
+    Sheet { name: table_name, text: report.full_text(field, made, number) },
+    Sheet { name: preview_name, text: preview.draw(field, made, number) },
+    Sheet { name: plate_name, text: plate.draw(field, made, number) },
+  ]
+}
+
+fn make_output(field: Field, given: Options) -> Output {
+  most = given.masks else {
+    made = plan.make(field, given.angles())
+    return Output { sheets: mask_sheets(field, made, none), summary: report.summary(field, made) }
+  }
+
+  set = mask_set.make(field, given.angles(), most)
+  var sheets = List<Sheet>()
+  for at, made in set.plans {
+    sheets.append(mask_sheets(set.field_before(at), made, report.mask_number(at)))
+  }
+
+  Output { sheets, summary: report.set_summary(set) }
+}
+
 fn run(given: Options) {
   field = read_field(given)
-  made = plan.make(field, given.angles()) catch refusal {
+  Output { sheets, summary } = make_output(field, given) catch refusal {
     fail Failure.no_mask(report.rotation_table(field, refusal.trials, none))
   }
 
-  [table_name, preview_name, plate_name] = mask_sheet_names(none)
-  sheets = [
-    Sheet { name: table_name, text: report.full_text(field, made) },
-    Sheet { name: preview_name, text: preview.draw(field, made) },
-    Sheet { name: plate_name, text: plate.draw(field, made) },
-  ]
   save(sheets, given.out.path(), given.targets.path(), given.stars.path()) catch io.Error(e) {
     fail Failure.not_saved("the sheets weren't all saved: {e.unquoted()}")
   }
 
-  for line in report.summary(field, made).lines() { Console.print(line) }
+  for line in summary.lines() { Console.print(line) }
 }
 
 fn report_error(exit_code: u8, message: Str) -> u8 {

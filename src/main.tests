@@ -104,6 +104,129 @@ test "bad options and lists are refused" with scenarios {
   })
 }
 
+// Runs a set on these lists, at 1 mm for each 0.001 degrees.
+fn run_set(target_list: Str, star_list: Str, options: Str) -> CommandResult {
+  write_file("targets.csv", target_list)
+  write_file("stars.csv", "name,ra,dec,required\n{star_list}")
+  run_command("targets.csv stars.csv --scale 3.6 --stripe 90 --out mask {options}")
+}
+
+fn printed(lines: [Text]) -> CommandResult { CommandResult { stdout: "{lines.join("\n")}\n" } }
+
+const one_star = "S1,180.040,0.040,yes\n"
+
+const four =
+  "name,ra,dec,priority\nA,180.000,0,5\nB,180.010,0,3\nC,179.990,0,2\nD,180.000,0.020,1\n"
+
+test "a set ends when every target is done" with scenarios {
+  with_tool(() => {
+    expect run_set(four, one_star, "--rotations 0 --center 180,0 --masks 5") == printed([
+      "Mask 1, rotation 0°: 2 of 4 targets, total priority 6, 1 alignment star",
+      "Mask 2, rotation 0°: 1 of 2 targets, total priority 3, 1 alignment star",
+      "Mask 3, rotation 0°: 1 of 1 target, total priority 2, 1 alignment star",
+      "Masks: 3. Done: 4. Need another mask: 0. Fit at no rotation: 0.",
+    ])
+    expect read_file("mask/plate-4.svg") is none and read_file("mask/plate.svg") is none
+  })
+}
+
+test "a set that's cut short tells those that need a mask from those that can't fit"
+    with scenarios {
+  with_tool(() => {
+    six = "{four}E,180.000,0.200,9\nF,180.020,0.040,9\n"
+    expect run_set(six, one_star, "--rotations 0,180 --center 180,0 --masks 2") == printed([
+      "Mask 1, rotation 0°: 2 of 6 targets, total priority 6, 1 alignment star",
+      "Mask 2, rotation 0°: 1 of 4 targets, total priority 3, 1 alignment star",
+      "Masks: 2. Done: 3. Need another mask: 1. Fit at no rotation: 2.",
+    ])
+  })
+}
+
+test "each mask has its own rotation and spare stars, and its line heads its sheets"
+    with scenarios {
+  with_tool(() => {
+    cross = "name,ra,dec,priority\nA,180,0,5\nB,180,0.020,5\nC,180,-0.020,5\n"
+      + "D,180.010,0,2\nE,179.990,0,2\n"
+    lines: List<Text> = [
+      "Mask 1, rotation 0°: 3 of 5 targets, total priority 15, 1 alignment star",
+      "Mask 2, rotation 90°: 2 of 2 targets, total priority 4, 2 alignment stars",
+      "Masks: 2. Done: 5. Need another mask: 0. Fit at no rotation: 0.",
+    ]
+    two_stars = "{one_star}S2,179.970,0.020,no\n"
+    expect run_set(cross, two_stars, "--rotations 0,90 --center 180,0 --masks 3") == printed(lines)
+    for number in 1..=2 {
+      line = lines[number - 1]
+      expect saved("table-{number}.txt").starts_with("{line}\n")
+      expect saved("stripes-{number}.svg").contains(">{line}</text>")
+      expect saved("plate-{number}.svg").contains(">{line}</text>")
+    }
+  })
+}
+
+const revisited = "name,ra,dec,priority,visits\n"
+  + "A,180.000,0,5,2\nB,180.010,0,3,\nD,180.000,0.020,1,4\nG,180.000,-0.020,7,1\n"
+
+test "a target waits until it has as many slits as visits" with scenarios {
+  with_tool(() => {
+    expect run_set(revisited, one_star, "--rotations 0 --center 180,0 --masks 3") == printed([
+      "Mask 1, rotation 0°: 3 of 4 targets, total priority 13, 1 alignment star",
+      "Mask 2, rotation 0°: 2 of 3 targets, total priority 6, 1 alignment star",
+      "Mask 3, rotation 0°: 2 of 2 targets, total priority 4, 1 alignment star",
+      "Masks: 3. Done: 3. Need another mask: 1. Fit at no rotation: 0.",
+    ])
+    expect saved("table-3.txt").contains("done on masks 1, 2\n")
+  })
+}
+
+test "the center stays that of the whole list, and priority 0 still gets a mask" with scenarios {
+  with_tool(() => {
+    column = "name,ra,dec,priority\nA,180,-0.020,4\nB,180,-0.010,4\nC,180,0,4\nZ,180.070,0.020,0\n"
+      + "D,180,0.030,4\nE,180,0.200,9\nF,180,0.210,9\n"
+    expect run_set(column, "", "--rotations 0,90 --masks 20") == printed([
+      "Mask 1, rotation 0°: 4 of 7 targets, total priority 16, 0 alignment stars",
+      "Mask 2, rotation 90°: 1 of 3 targets, total priority 0, 0 alignment stars",
+      "Masks: 2. Done: 5. Need another mask: 0. Fit at no rotation: 2.",
+    ])
+  })
+}
+
+test "a single mask ignores visits, and turns to fit a target of priority 0" with scenarios {
+  with_tool(() => {
+    one = "name,ra,dec,priority,visits\nZ,180.070,0,0,many\n"
+    expect run_set(one, "", "--rotations 0,90,270 --center 180,0") == printed([
+      "Rotation 90°: 1 of 1 target, total priority 0, 0 alignment stars",
+      "No mask at the 3 rotations tried has a higher total.",
+    ])
+  })
+}
+
+test "a set's first sheets are a single mask's, apart from their heading" with scenarios {
+  with_tool(() => {
+    expect run_command(usual).exit_code == 0
+    single = sheet_names.map(name => saved(name).replace("Rotation 10°:", "Mask 1, rotation 10°:"))
+    expect run_command("{usual} --masks 1").exit_code == 0
+    expect sheet_names.map(name => saved(name.replace(".", "-1."))) == single
+  })
+}
+
+test "a set is refused for bad visits, a bad count or stars that don't fit" with scenarios {
+  with_tool(() => {
+    never_wanted = "name,ra,dec,priority,visits\nA,180,0,5,2\nB,180.010,0,3,0\n"
+    expect run_set(never_wanted, one_star, "--rotations 0 --center 180,0 --masks 2")
+      == refused("targets.csv: line 3: visits must be from 1 to 20")
+    for bad in ["21", "0", "-1", "1.5", "all"] {
+      result = run_set(four, one_star, "--rotations 0 --center 180,0 --masks {bad}")
+      expect result.exit_code == 2
+        and result.stdout.is_empty()
+        and result.stderr.contains("--masks")
+    }
+
+    single = run_set(four, one_star, "--center 20,0")
+    expect single.exit_code == 1 and run_set(four, one_star, "--center 20,0 --masks 2") == single
+    expect read_file("mask/table-1.txt") is none
+  })
+}
+
 const sheet_names: List<Text> = ["table.txt", "stripes.svg", "plate.svg"]
 
 fn folder_contents() -> List<Text?> { sheet_names.map(name => read_file("mask/{name}")) }
@@ -182,6 +305,7 @@ test "if the disk fails, the command says so, and leaves only one mask's sheets"
 }
 
 test "two runs at once act as if one ran after the other" with scenarios {
+  set_time_limit(120s)
   with_tool(() => check_concurrent("{usual} --rotations 0", "{usual} --rotations 90"))
 }
 

@@ -18,6 +18,10 @@ pub data MaskSet {
 // The field as it was when the plan at this position was made.
 pub fn MaskSet.field_before(self, at: Size) -> Field { @field.after(@plans[..at]) }
 
+pub fn MaskSet.count(self, status: Status) -> Int {
+  @targets.count(target => target.status == status)
+}
+
 pub fn make(field: Field, rotations: [Rotation], most: MaskCount) -> MaskSet {
   var plans: List<Plan> = [plan.make(field, rotations)]
   while plans.size < most {

@@ -1,5 +1,6 @@
 // The command line, and the instrument that it describes.
 import cli
+import ./catalog { MaskCount }
 import ./geometry { Extent, Length, Millimeters, max_microns }
 import ./instrument { Instrument }
 import ./sky { Position, Rotation, Scale }
@@ -13,6 +14,7 @@ pub data Options {
   stripe: Distance,  // the length of one spectrum, measured at the plate
   rotations: Rotations?,  // degrees east of north, as in 0,15,40 or 0:175:5, which is the default
   center: Position?,  // where the plate points, if not at the middle of the targets
+  masks: MaskCount?,  // plan a set of up to N masks, from 1 to 20, and read the targets' visits
   plate: Sides = Sides { width: 160, height: 160 },  // the plate's size in millimeters
   margin: Distance = 5,  // the rim of the plate that stays uncut
   // the detector's size, measured at the plate
@@ -31,6 +33,7 @@ pub Options is cli.Cli {
   stripe as "--stripe MM"
   rotations as "--rotations LIST"
   center as "--center RA,DEC"
+  masks as "--masks N"
   plate as "--plate WxH"
   margin as "--margin MM"
   detector as "--detector WxH"

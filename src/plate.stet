@@ -14,7 +14,7 @@ const ruler_length = 50_000
 
 const ink = "#1d4e89"
 
-pub fn draw(field: Field, made: Plan) -> Text {
+pub fn draw(field: Field, made: Plan, number: Int? = none) -> Text {
   plate = field.instrument.plate_rect()
   page = Area {
     left: plate.left - border,
@@ -28,7 +28,7 @@ pub fn draw(field: Field, made: Plan) -> Text {
     <g id="notes" fill="{ink}">
     {margin_guide(field)}
     {numbers(field, made, page)}
-    {caption(field, made, page)}
+    {caption(field, made, number, page)}
     </g>
     <g id="cut">
     <g id="outline" fill="none" stroke="black" stroke-width="0.1">{drawing.rect(plate)}</g>
@@ -72,7 +72,7 @@ fn numbers(field: Field, made: Plan, page: Area) -> Html {
   }))
 }
 
-fn caption(field: Field, made: Plan, page: Area) -> Html {
+fn caption(field: Field, made: Plan, number: Int?, page: Area) -> Html {
   left = page.left + border
   top = page.bottom + caption_height
   setup = "Center {field.pointing.center} · {field.pointing.scale} arcsec/mm · "
@@ -86,7 +86,7 @@ fn caption(field: Field, made: Plan, page: Area) -> Html {
 
   advice = "At full size, this ruler is {mm(ruler_length)} mm long."
   """
-    <g font-weight="bold">{label(left, top - 8_000, 3_200, report.headline(field, made))}</g>
+    <g font-weight="bold">{label(left, top - 8_000, 3_200, report.headline(field, made, number))}</g>
     {label(left, top - 14_000, 2_700, setup)}
     <g stroke="{ink}" stroke-width="0.15">{ruler}</g>
     {label(left + ruler_length + 3_000, ruler_y + 1_000, 2_700, advice)}

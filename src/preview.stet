@@ -37,7 +37,7 @@ fn layout_of(field: Field) -> Layout {
   Layout { view, unit: max(view.width(), view.height()).ceil_div(200) }
 }
 
-pub fn draw(field: Field, made: Plan) -> Text {
+pub fn draw(field: Field, made: Plan, number: Int? = none) -> Text {
   layout = layout_of(field)
   unit = layout.unit
   page = Area {
@@ -64,7 +64,7 @@ pub fn draw(field: Field, made: Plan) -> Text {
     <g id="left-out">
     {left_out(field, made, layout)}</g>
     <g fill="black">{names(field, made, unit)}</g>
-    {heading(field, made, layout)}
+    {heading(field, made, number, layout)}
     {legend(layout)}
     """
   drawing.document(page, "1296", "{page.height() * 6 / unit}", "Stripes on the detector", body)
@@ -104,14 +104,14 @@ fn dot(x: Int, y: Int, radius: Int) -> Html {
     """
 }
 
-fn heading(field: Field, made: Plan, layout: Layout) -> Html {
+fn heading(field: Field, made: Plan, number: Int?, layout: Layout) -> Html {
   unit = layout.unit
   top = layout.view.top
   sizes = "Detector {dimensions(field.instrument.detector)} (solid) · "
     + "plate {dimensions(field.instrument.plate)} (dashed) · "
     + "stripes {mm(field.instrument.stripe_length)} mm long"
   """
-    <g fill="{ink}">{label(-100 * unit, top + 13 * unit, 4 * unit, report.headline(field, made))}</g>
+    <g fill="{ink}">{label(-100 * unit, top + 13 * unit, 4 * unit, report.headline(field, made, number))}</g>
     <g fill="{faint}">{label(-100 * unit, top + 7 * unit, 3 * unit, sizes)}</g>
     {drawing.compass(92 * unit, top + 11 * unit, 10 * unit, made.rotation, ink)}
     """

@@ -3,6 +3,7 @@ import unicode
 import ./geometry { Extent, millimeters }
 import ./instrument { Misfit }
 import ./mask { Outcome, Unusable }
+import ./mask_set { MaskSet }
 import ./plan { Field, Plan, Trial }
 import ./sky { Rotation }
 
@@ -19,17 +20,19 @@ pub fn mm(microns: Int) -> Text { "{millimeters(microns).text().without_trailing
 
 pub fn dimensions(extent: Extent) -> Text { "{mm(extent.width)} x {mm(extent.height)} mm" }
 
-// What was chosen, in a line.
-pub fn headline(field: Field, made: Plan) -> Text {
+// What was chosen, in a line. A mask only has a number if it's one of a set.
+pub fn headline(field: Field, made: Plan, number: Int? = none) -> Text {
   targets = field.entries.count(entry => entry.role is :target(_))
     - made.mask.outcomes.count(outcome => outcome is :misfit(:done))
   slits = made.mask.slit_count()
   stars = made.mask.holes.size - slits
-  "Rotation {degrees(made.rotation)}: {slits} of {targets.with_noun("target", "targets")}, "
+  choice = "{degrees(made.rotation)}: {slits} of {targets.with_noun("target", "targets")}, "
     + "total priority {made.mask.total()}, {stars.with_noun("alignment star", "alignment stars")}"
+  shown = number else return "Rotation {choice}"
+  "Mask {shown}, rotation {choice}{if made.is_best() { "" } else { " (crowded)" }}"
 }
 
-pub fn summary(field: Field, made: Plan) -> Text {
+pub fn summary(field: Field, made: Plan, number: Int? = none) -> Text {
   tried = made.trials.size.with_noun("rotation", "rotations")
   certainty = if made.is_best() {
     "No mask at the {tried} tried has a higher total."
@@ -37,12 +40,24 @@ pub fn summary(field: Field, made: Plan) -> Text {
     "This is the best found at the {tried} tried. The field was too crowded to rule out a better one."
   }
 
-  "{headline(field, made)}\n{certainty}\n"
+  "{headline(field, made, number)}\n{certainty}\n"
 }
 
-pub fn full_text(field: Field, made: Plan) -> Text {
+pub fn set_summary(set: MaskSet) -> Text {
+  var text = ""
+  for at, made in set.plans {
+    text.add("{headline(set.field_before(at), made, mask_number(at))}\n")
+  }
+
+  text
+    + "Masks: {set.plans.size}. Done: {set.count(:done)}. "
+    + "Need another mask: {set.count(:needs_another_mask)}. "
+    + "Fit at no rotation: {set.count(:fits_at_no_rotation)}.\n"
+}
+
+pub fn full_text(field: Field, made: Plan, number: Int? = none) -> Text {
   sections = [
-    summary(field, made),
+    summary(field, made, number),
     setup_table(field),
     target_table(field, made),
     star_table(field, made),
