@@ -5,6 +5,7 @@ import cli
 import io
 import system
 import ./catalog { BadList, Entry, most_masks }
+import ./index
 import ./mask_set
 import ./options { Options }
 import ./plan { Field, Plan }
@@ -110,6 +111,8 @@ fn make_output(field: Field, given: Options) -> Output {
     sheets.append(mask_sheets(set.field_before(at), made, report.mask_number(at)))
   }
 
+  // The index comes last, so that it's never there without the sheets that it names.
+  sheets.push(Sheet { name: index_name, text: index.text(set) })
   Output { sheets, summary: report.set_summary(set) }
 }
 

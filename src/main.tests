@@ -175,6 +175,14 @@ test "a target waits until it has as many slits as visits" with scenarios {
       "Masks: 3. Done: 3. Need another mask: 1. Fit at no rotation: 0.",
     ])
     expect saved("table-3.txt").contains("done on masks 1, 2\n")
+    expect saved("index.csv") == """
+      name,priority,visits,slits,status
+      A,5,2,1:2 2:2,done
+      B,3,1,3:2,done
+      D,1,4,1:1 2:1 3:1,needs another mask
+      G,7,1,1:3,done
+
+      """
   })
 }
 
@@ -309,9 +317,60 @@ test "two runs at once act as if one ran after the other" with scenarios {
   with_tool(() => check_concurrent("{usual} --rotations 0", "{usual} --rotations 90"))
 }
 
+// At rotation 0 the targets need a mask each. At 90 they all fit on one.
+const long_set = "{usual} --rotations 0 --masks 2"
+const short_set = "{usual} --rotations 90 --masks 2"
+
+// The sheets that are in the folder, each with its name.
+fn sheets_left() -> List<(Text, Text)> {
+  names = sheet_names.flat_map(name => [name, name.replace(".", "-1."), name.replace(".", "-2.")])
+  (names + ["index.csv"]).filter_map(name => (name, try read_file("mask/{name}")))
+}
+
+test "if the disk fails, one run's sheets are left, and an index only with all of them"
+    with scenarios {
+  set_time_limit(120s)
+  (first, second) = each((long_set, short_set), (long_set, usual), (usual, short_set))
+  with_tool(() => {
+    expect run_command(second).exit_code == 0
+    later = sheets_left()
+
+    // Each change to the disk fails in turn, until the run has none left to fail.
+    var changes = 0
+    loop {
+      expect run_command(first).exit_code == 0
+      earlier = sheets_left()
+      expect not earlier.any(sheet => later.has(sheet))
+
+      var is_past_the_end = false
+      scenarios.main_host().edit_disk(disk => { disk.failing_changes = [changes] })
+      result = run_command(second)
+      scenarios.main_host().edit_disk(disk => {
+        is_past_the_end = not disk.failing_changes.is_empty()
+        disk.failing_changes = []
+      })
+
+      left = sheets_left()
+      expect left.all(sheet => earlier.has(sheet)) or left.all(sheet => later.has(sheet))
+      if read_file("mask/index.csv") is not none { expect left == earlier or left == later }
+      expect result.exit_code == 3 and result.stdout.is_empty()
+        or result.exit_code == 0 and left == later
+      if is_past_the_end { break }
+      changes += 1
+    }
+
+    expect changes > 10
+  })
+}
+
+test "a set and a single mask at once act as if one ran after the other" with scenarios {
+  set_time_limit(120s)
+  with_tool(() => check_concurrent(short_set, "{usual} --rotations 0"))
+}
+
 // Saves sheets that all have this text, and returns whether that worked.
-fn try_to_save(text: Str) -> Bool {
-  sheets = sheet_names.map(name => Sheet { name, text })
+fn try_to_save(text: Str, names: [Text] = sheet_names) -> Bool {
+  sheets = names.map(name => Sheet { name, text })
   save(sheets, "mask", "targets.csv", "stars.csv") catch _ { return false }
   true
 }
@@ -328,4 +387,24 @@ test "a power cut or a failing disk never mixes two masks' sheets"
   left = sheet_names.filter_map(name => Fs.files.get("mask/{name}").map(it => it.utf8_lossy()))
   expect left.all(text => text == "old") or left.all(text => text == "new")
   if is_saved { expect left == ["new", "new", "new"] }
+}
+
+test "a power cut brings back no cleared sheet beside a new one, and no index without its sheets"
+    with Fs, Disk, FileInfo, FileControl = FakeDisk.new() {
+  old_names: List<Text> = ["plate-1.svg", "plate-2.svg", "plate-20.svg", "index.csv"]
+  new_names: List<Text> = ["plate-1.svg", "index.csv"]
+  expect try_to_save("old", old_names)
+  changes = each(0..30)
+  Disk.power_loss_after = changes
+  is_saved = try_to_save("new", new_names)
+  Disk.restart(each(0..12))
+
+  left = old_names.filter_map(name => Fs.files.get("mask/{name}").map(it => it.utf8_lossy()))
+  expect left.all(text => text == "old") or left.all(text => text == "new")
+  if Fs.files.has("mask/index.csv") {
+    expect left == ["old", "old", "old", "old"] or left == ["new", "new"]
+  }
+
+  if is_saved { expect left == ["new", "new"] }
+  if changes == 29 { expect is_saved }  // So every moment of the save has been tried.
 }
