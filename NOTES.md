@@ -37,7 +37,8 @@ Rules 1 to 6 hold for a single mask, and for every mask of a set.
 - Slits are numbered from 1 on each mask, from the top of the plate down. The required stars' holes
   follow, and then the spares'.
 - On the drawings, each number is beside its hole, toward the middle. Where it would cover another
-  hole or number, or leave its stripe in the preview, it loses its name and then shrinks.
+  hole or number, or leave its stripe in the preview, it loses its name and then shrinks. A set's
+  heading shrinks too, if it's long.
 - A target of priority 0 adds nothing to the total, but gets a slit if there's room.
 - A single mask, or the first of a set, is saved even if no target fits, and its table says why. A
   set ends early when no waiting target can get a slit at any rotation.

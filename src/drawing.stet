@@ -2,6 +2,7 @@
 // millimeters, with y down. So the plate's center is at 0,0 in each file.
 import markup
 import ./geometry { Rect }
+import ./plan { Field, Plan }
 import ./report { mm }
 import ./sky { Rotation }
 
@@ -55,6 +56,16 @@ pub fn label(x: Int, y: Int, size: Int, words: Str) -> Html {
     <text x="{mm(x)}" y="{mm(-baseline)}" font-size="{mm(size)}">{words}</text>
 
     """
+}
+
+// How many characters of a headline both pictures have room for, even in a wide font.
+const headline_room = 90
+
+// A set's lines are longer than a single mask's, so they shrink to keep "(crowded)" in view.
+pub fn headline(x: Int, y: Int, size: Int, field: Field, made: Plan, number: Int?) -> Html {
+  words = report.headline(field, made, number)
+  is_too_long = number is not none and words.char_count() > headline_room
+  label(x, y, if is_too_long { size * headline_room / words.char_count() } else { size }, words)
 }
 
 // Two arms that point north and east. With their letters, they stay within `radius` of x, y.

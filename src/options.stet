@@ -5,7 +5,8 @@ import ./geometry { Extent, Length, Millimeters, max_microns }
 import ./instrument { Instrument }
 import ./sky { Position, Rotation, Scale }
 
-// Chooses which targets get a slit, and saves plate.svg, stripes.svg and table.txt.
+// Chooses which targets get a slit, and saves plate.svg, stripes.svg and table.txt. With --masks,
+// it saves those for each mask, and index.csv. Any earlier sheets in the folder are removed.
 pub data Options {
   targets: cli.File,  // a CSV with name, ra, dec and priority, where a larger priority is better
   stars: cli.File,  // a CSV with name, ra, dec and, if some are spares, required (yes or no)

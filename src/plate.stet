@@ -86,7 +86,7 @@ fn caption(field: Field, made: Plan, number: Int?, page: Area) -> Html {
 
   advice = "At full size, this ruler is {mm(ruler_length)} mm long."
   """
-    <g font-weight="bold">{label(left, top - 8_000, 3_200, report.headline(field, made, number))}</g>
+    <g font-weight="bold">{drawing.headline(left, top - 8_000, 3_200, field, made, number)}</g>
     {label(left, top - 14_000, 2_700, setup)}
     <g stroke="{ink}" stroke-width="0.15">{ruler}</g>
     {label(left + ruler_length + 3_000, ruler_y + 1_000, 2_700, advice)}

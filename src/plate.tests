@@ -42,3 +42,13 @@ test "a star's name is left off if it would be written across a slit" {
   ])
   expect not draw(field, plan.make(field, [0])).contains("Gaia")
 }
+
+test "a set's line shrinks if it's too long for the page" {
+  field = toy_field([entry("a", :target(1_000_000_000), 0, 0)])
+  made = plan.make(field, [-172.125])
+  expect draw(field, made, 20).contains(`font-size="3.2">Mask 20, `)
+
+  score = plan.Score { total: 0, slits: 0, is_best: false }
+  crowded = Plan { ..made, trials: [plan.Trial { rotation: 0, verdict: :usable(score) }] }
+  expect draw(field, crowded, 20).contains(`font-size="2.938">Mask 20, `)
+}

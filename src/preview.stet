@@ -111,7 +111,7 @@ fn heading(field: Field, made: Plan, number: Int?, layout: Layout) -> Html {
     + "plate {dimensions(field.instrument.plate)} (dashed) · "
     + "stripes {mm(field.instrument.stripe_length)} mm long"
   """
-    <g fill="{ink}">{label(-100 * unit, top + 13 * unit, 4 * unit, report.headline(field, made, number))}</g>
+    <g fill="{ink}">{drawing.headline(-100 * unit, top + 13 * unit, 4 * unit, field, made, number)}</g>
     <g fill="{faint}">{label(-100 * unit, top + 7 * unit, 3 * unit, sizes)}</g>
     {drawing.compass(92 * unit, top + 11 * unit, 10 * unit, made.rotation, ink)}
     """
