@@ -1,11 +1,12 @@
 #!/usr/bin/env python3
-"""Runs the built program on whole fields, and checks the rules on the three files that it saves.
+"""Runs the built program on whole fields, and checks the rules on the files that it saves.
 
 Nothing here comes from the program's code. Positions are worked out again, with vectors. Lengths
 are in microns, and a rectangle is (left, right, bottom, top), with y up.
 """
 import cmath
 import collections
+import csv
 import dataclasses
 import functools
 import itertools
@@ -26,7 +27,7 @@ OFF_DETECTOR = "runs off the detector"
 TOO_CLOSE = r"stripe too close to (.*) (\d+) \((.*)\)"
 
 # `rank` is a target's priority, or "yes" or "no" for whether a star is required.
-Entry = collections.namedtuple("Entry", "ra dec rank")
+Entry = collections.namedtuple("Entry", "ra dec rank visits", defaults=[1])
 Hole = collections.namedtuple("Hole", "center opening stripe misfit")
 
 
@@ -135,24 +136,24 @@ def rows(table):
     return [re.split(" {2,}", line.strip()) for line in table.splitlines()[1:]]
 
 
-def run(entries, setup):
+def run(entries, setup, *more_options):
     for path, column in ("targets.csv", "priority"), ("stars.csv", "required"):
         with open(path, "w", encoding="utf-8") as file:
-            file.write(f"name,ra,dec,{column}\n")
+            file.write(f"name,ra,dec,{column},visits\n")
             for name, entry in entries.items():
                 if is_target(entry) == (column == "priority"):
-                    file.write(f"{name},{entry.ra},{entry.dec},{entry.rank}\n")
+                    file.write(f"{name},{entry.ra},{entry.dec},{entry.rank},{entry.visits}\n")
     options = f"--scale {setup.scale} --stripe {setup.stripe / 1000} --out mask {setup.options}"
     if setup.center:
         options += f" --center {setup.center[0]},{setup.center[1]}"
-    command = [os.environ["PROGRAM"], "targets.csv", "stars.csv", *options.split()]
+    command = [os.environ["PROGRAM"], "targets.csv", "stars.csv", *options.split(), *more_options]
     return subprocess.run(command, capture_output=True, encoding="utf-8")
 
 
-def check_drawings(cut, entries, setup):
+def check_drawings(cut, entries, setup, suffix):
     """`cut` has each hole by its object's name, in the order of their numbers."""
-    plate = xml.parse("mask/plate.svg").getroot()
-    preview = xml.parse("mask/stripes.svg").getroot()
+    plate = xml.parse(f"mask/plate{suffix}.svg").getroot()
+    preview = xml.parse(f"mask/stripes{suffix}.svg").getroot()
 
     # The plate is at full size, and each hole and stripe is where its object's light falls.
     view = plate.get("viewBox").split()
@@ -197,6 +198,17 @@ def check_numbers(svg, form, cut, setup):
         usual = min(0.8 * min(top - bottom, setup.slit[1]), setup.plate[0] / 100)
         assert size >= int(min(usual, room / (len(str(number)) + 1))), name
     return [inked(text, svg) for _, _, text in labels]
+
+
+def check_dots(path, cut, entries, setup, rotation):
+    """Each target that was left out has a dot, if it's in view, and nothing else has."""
+    left, right, bottom, top = around((0, 0), *map(max, setup.plate, setup.detector))
+    left_out = (entry for name, entry in entries.items() if is_target(entry) and name not in cut)
+    places = (on_plate(entry, setup, rotation) for entry in left_out)
+    dots = xml.parse(path).getroot().find(".//*[@id='left-out']")
+    assert [(microns(it.get("cx")), -microns(it.get("cy"))) for it in dots] == [
+        (x, y) for x, y in places if left <= x <= right and bottom <= y <= top
+    ]
 
 
 def check_compass(path, setup, rotation):
@@ -333,19 +345,31 @@ def check(entries, setup):
     assert result.returncode == 0, result.stderr
     with open("mask/table.txt", encoding="utf-8") as file:
         table = file.read()
+    assert result.stdout == table.split("\n\n")[0] + "\n"
+    check_mask(table, entries, setup)
+    return table
+
+
+def check_mask(table, entries, setup, number=None, done={}):
+    """`entries` has the stars and the waiting targets, and `done` has each other target's reason.
+    Returns the names that have a hole, in the order of their numbers."""
+    suffix = f"-{number}" if number else ""
     summary, about, target_table, star_table, rotation_table = table.split("\n\n")
-    assert result.stdout == summary + "\n"
+    done_rows = [(row[0], row[1], row[-1]) for row in rows(target_table) if row[1] in done]
+    assert sorted(done_rows) == sorted(("-", *it) for it in done.items())
+    waiting = [row for row in rows(target_table) if row[1] not in done]
     assert about.split()[1] == "%.6f,%.6f" % setup.center
-    assert all(is_target(entries[row[1]]) for row in rows(target_table))
+    assert all(is_target(entries[row[1]]) for row in waiting)
     assert not any(is_target(entries[row[1]]) for row in rows(star_table))
 
     trials = rows(rotation_table)
     check_trials(trials, entries, setup)
     [chosen] = [row for row in trials if row[-1].startswith("chosen")]
     rotation = float(chosen[0].rstrip("°"))
-    cut = check_entries(rows(target_table) + rows(star_table), entries, setup, rotation)
-    check_drawings(cut, entries, setup)
-    for path in "mask/plate.svg", "mask/stripes.svg":
+    cut = check_entries(waiting + rows(star_table), entries, setup, rotation)
+    check_drawings(cut, entries, setup, suffix)
+    check_dots(f"mask/stripes{suffix}.svg", cut, entries, setup, rotation)
+    for path in f"mask/plate{suffix}.svg", f"mask/stripes{suffix}.svg":
         check_compass(path, setup, rotation)
 
     # The chosen rotation has the highest total, and that's the total of the slits. Of those that
@@ -356,8 +380,10 @@ def check(entries, setup):
     assert chosen[1:3] == [str(len(slits)), str(sum(slits))]
     stars = len(cut) - len(slits)
     assert summary.splitlines()[0] == (
-        f"Rotation {chosen[0]}: {len(slits)} of {len(rows(target_table)):,} targets, "
-        f"total priority {sum(slits)}, {stars} alignment star{'' if stars == 1 else 's'}"
+        (f"Mask {number}, rotation " if number else "Rotation ")
+        + f"{chosen[0]}: {len(slits)} of {len(waiting):,} target{'s' * (len(waiting) != 1)}, "
+        + f"total priority {sum(slits)}, {stars} alignment star{'' if stars == 1 else 's'}"
+        + (" (crowded)" if number and setup.is_crowded else "")
     )
     tried = f"the {len(trials)} rotation{'' if len(trials) == 1 else 's'} tried"
     assert summary.splitlines()[1] == (
@@ -366,7 +392,82 @@ def check(entries, setup):
         else f"No mask at {tried} has a higher total."
     )
     assert not setup.is_crowded or sum(slits) >= total_by_priority(entries, setup, rotation)
-    return table
+    return list(cut)
+
+
+def fitting_alone(entries, setup):
+    """The names of the targets that would get a slit if each were the only one."""
+    found = set()
+    for rotation in setup.rotations:
+        if star_faults(entries, setup, rotation):
+            continue
+        holes = {name: hole_for(entry, setup, rotation) for name, entry in entries.items()}
+        stars = [hole for name, hole in holes.items() if entries[name].rank == "yes"]
+        for name, hole in holes.items():
+            is_clear = not any(clash(hole, star, setup) for star in stars)
+            if is_target(entries[name]) and not hole.misfit and is_clear:
+                found.add(name)
+    return found
+
+
+def check_set(entries, setup, most):
+    """Saves over whatever is in the folder. Returns the text of the tables and the index."""
+    result = run(entries, setup, "--masks", str(most))
+    setup.center = setup.center or middle(filter(is_target, entries.values()))
+    if all(star_faults(entries, setup, rotation) for rotation in setup.rotations):
+        assert (result.returncode, result.stdout) == (1, "")
+        return ""
+
+    assert result.returncode == 0, result.stderr
+    *lines, last_line = result.stdout.splitlines()
+    assert 1 <= len(lines) <= most
+    kinds = ("table-%d.txt", "stripes-%d.svg", "plate-%d.svg")
+    sheets = [kind % (at + 1) for at in range(len(lines)) for kind in kinds]
+    assert sorted(os.listdir("mask")) == sorted(sheets + ["index.csv"])
+
+    slits = {name: [] for name, entry in entries.items() if is_target(entry)}
+    done, seen = {}, ""
+    for number, line in enumerate(lines, 1):
+        with open(f"mask/table-{number}.txt", encoding="utf-8") as file:
+            table = file.read()
+        assert table.startswith(line + "\n")
+        waiting = {name: entry for name, entry in entries.items() if name not in done}
+        cut = [name for name in check_mask(table, waiting, setup, number, done) if name in slits]
+        assert cut or number == 1
+        for slit, name in enumerate(cut, 1):
+            slits[name].append((number, slit))
+            if len(slits[name]) == entries[name].visits:
+                masks = ", ".join(str(mask) for mask, _ in slits[name])
+                done[name] = f"done on mask{'s' if ',' in masks else ''} {masks}"
+        seen += table
+
+    statuses = dict.fromkeys(slits, "fits at no rotation")
+    statuses.update(dict.fromkeys(fitting_alone(entries, setup), "needs another mask"))
+    statuses.update(dict.fromkeys(done, "done"))
+    with open("mask/index.csv", encoding="utf-8", newline="") as file:
+        index = file.read()
+    assert list(csv.reader(index.splitlines())) == [
+        ["name", "priority", "visits", "slits", "status"],
+        *(
+            [name, str(entries[name].rank), str(entries[name].visits)]
+            + [" ".join("%d:%d" % slit for slit in slits[name]), statuses[name]]
+            for name in slits
+        ),
+    ]
+
+    counts = collections.Counter(statuses.values())
+    assert len(lines) == most or counts["needs another mask"] == 0
+    assert last_line == (
+        f"Masks: {len(lines)}. Done: {counts['done']}. "
+        f"Need another mask: {counts['needs another mask']}. "
+        f"Fit at no rotation: {counts['fits at no rotation']}."
+    )
+    return seen + index
+
+
+def with_visits(entries, seed):
+    rng, visits = random.Random(seed), (1, 1, 1, 2, 3, 20)
+    return {name: it._replace(visits=rng.choice(visits)) for name, it in entries.items()}
 
 
 def near(center, east, north, rank):
@@ -374,7 +475,7 @@ def near(center, east, north, rank):
     return Entry((ra + east / math.cos(math.radians(dec))) % 360, dec + north, rank)
 
 
-def check_cluster(count, center, setup):
+def cluster(count, center):
     rng = random.Random(count)
 
     def scattered(rank):
@@ -385,7 +486,11 @@ def check_cluster(count, center, setup):
     entries.update({name: scattered(lambda: "no") for name in spares})
     for name, east, north in ("s1", 0.04, 0.03), ("s2", -0.045, 0.01), ("s3", 0.01, -0.064):
         entries[name] = near(center, east, north, "yes")
-    table = check(entries, setup)
+    return entries
+
+
+def check_cluster(count, center, setup):
+    table = check(cluster(count, center), setup)
     assert int(re.search(r": (\d+) of", table)[1]) > 20
     return table
 
@@ -460,3 +565,16 @@ for kind in (
     "nothing was saved",
 ):
     assert re.search(kind, seen), kind
+
+center = (53.125, -27.8)
+check_set(with_visits(cluster(200, center), 0), Setup(stripe=90_000), 20)
+crowded = Setup(stripe=25_000, rotations=(0, 40), options="--rotations 0,40", is_crowded=True)
+check_set(with_visits(cluster(10_000, center), 0), crowded, 3)
+
+# Between them, the tiny sets have to show every kind of row too.
+seen = ""
+for seed in range(200, 300):
+    entries, setup = tiny_field(seed)
+    seen += check_set(with_visits(entries, seed), setup, seed % 20 + 1)
+for kind in "on mask 1\n", "on masks 1, 2", ",done", "needs another", "fits at no", " 20:":
+    assert kind in seen, kind
