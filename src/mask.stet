@@ -36,8 +36,14 @@ pub fn Mask.slit_count(self) -> Int {
   @holes.count(hole => hole.role is :target(_))
 }
 
+// The position of the source's hole, if it has one.
+pub fn Mask.hole_of(self, source: Size) -> Size? {
+  if @outcomes.get(source) is some(:cut(at)) { at } else { none }
+}
+
 pub fn Mask.has_slit(self) -> Bool {
   claim result == any hole in @holes { hole.role is :target(_) }
+  claim result or total_of(@holes) == 0
 
   @slit_count() > 0
 }
@@ -187,11 +193,51 @@ pub spec fn Unusable.is_true_of(self, instrument: Instrument, sources: [Source])
   }
 }
 
+// The source is a target that fits, and is clear of each required star.
+pub spec fn has_room_alone(instrument: Instrument, sources: [Source], index: Size) -> Bool {
+  index < sources.size
+    and stars_allow_a_mask(instrument, sources)
+    and sources[index].role is :target(_)
+    and instrument.fit(sources, index) is :fits(hole)
+    and every star in 0..sources.size {
+      if sources[star].role is :required_star and instrument.fit(sources, star) is :fits(other) {
+        not instrument.clash(hole, other)
+      }
+    }
+}
+
+// Nobody could give a slit to a target that has no room alone.
+pub proof fn no_slit_without_room(instrument: Instrument, sources: [Source], holes: [Hole]) {
+  require keeps_the_rules(instrument, sources, holes)
+  claim every hole in holes {
+    if hole.role is :target(_) { has_room_alone(instrument, sources, hole.source) }
+  }
+}
+
+// Only another slit can keep out a target that has room alone. So if it's the only one, it's cut.
+pub proof fn room_makes_a_slit(mask: Mask, instrument: Instrument, sources: [Source]) {
+  require mask.is_right_for(instrument, sources)
+  claim mask.has_slit()
+    == any index in 0..sources.size { has_room_alone(instrument, sources, index) }
+}
+
 // For each source, whether it's a target that would get a slit if it were the only one.
 pub fn fit_alone(instrument: Instrument, sources: [Source]) -> List<Bool> {
+  claim result.size == sources.size
+  claim every index, fits in result { fits == has_room_alone(instrument, sources, index) }
+
   var fits = List.filled(sources.size, false)
   stars = required_holes(instrument, sources) catch _ { return fits }
-  for candidate in candidates(instrument, sources, stars) { fits[candidate.source] = true }
+  found = candidates(instrument, sources, stars)
+  for at, candidate in found {
+    invariant fits.size == sources.size
+    invariant every index, is_marked in fits {
+      is_marked == any earlier in 0..at { found[earlier].source == index }
+    }
+
+    fits[candidate.source] = true
+  }
+
   fits
 }
 

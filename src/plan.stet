@@ -2,7 +2,8 @@
 import ./catalog { Entry }
 import ./instrument { Hole, Instrument, Source }
 import ./mask {
-  Mask, Unusable, is_unbeaten, keeps_the_rules, lay_out, stars_allow_a_mask, total_of,
+  Mask, Unusable, has_room_alone, is_unbeaten, keeps_the_rules, lay_out, stars_allow_a_mask,
+  total_of,
 }
 import ./search
 import ./sky { Pointing, Rotation }
@@ -30,23 +31,36 @@ pub data NoMask { trials: List<Trial> }
 
 // The field as the next mask finds it, when these are the plans so far.
 pub fn Field.after(self, plans: [Plan]) -> Field {
+  // All the masks of a set share one center, and the first is the one that a single run makes.
+  claim identical(result, Field { ..self, earlier: result.earlier })
+  claim if plans.is_empty() and @earlier.is_empty() { identical(result, self) }
+
   Field { ..self, earlier: plans.map(made => made.mask) }
 }
 
 // The slits that an entry has had so far, in the order of the masks.
 pub fn Field.slits_of(self, index: Size) -> List<Slit> {
+  claim result.size == @earlier.count(made => made.hole_of(index) is not none)
+  claim every slit in result {
+    slit.mask < @earlier.size and @earlier[slit.mask].hole_of(index) == slit.hole
+  }
+
+  claim every at in 1..result.size { result[at - 1].mask < result[at].mask }
+
   var slits = List<Slit>()
   for at, made in @earlier {
-    if made.outcomes[index] is :cut(hole) { slits.push(Slit { mask: at, hole }) }
+    if made.hole_of(index) is some(hole) { slits.push(Slit { mask: at, hole }) }
   }
 
   slits
 }
 
 pub fn Field.is_done(self, index: Size) -> Bool {
+  require index < @entries.size
+
   entry = @entries[index]
   entry.role is :target(_)
-    and @earlier.count(made => made.outcomes[index] is :cut(_)) >= entry.visits
+    and @earlier.count(made => made.hole_of(index) is not none) >= entry.visits
 }
 
 pub fn Field.sources(self, rotation: Rotation) -> List<Source> {
@@ -57,11 +71,13 @@ pub fn Field.sources(self, rotation: Rotation) -> List<Source> {
       and result[i].is_done == @is_done(i)
   }
 
-  List.filled_by(@entries.size, index => Source {
-    role: @entries[index].role,
-    place: @pointing.place(@entries[index].position, rotation),
-    is_done: @is_done(index),
-  })
+  var sources = List<Source>()
+  for index, entry in @entries {
+    place = @pointing.place(entry.position, rotation)
+    sources.push(Source { role: entry.role, place, is_done: @is_done(index) })
+  }
+
+  sources
 }
 
 pub fn Field.mask_at(self, rotation: Rotation) -> Mask {
@@ -140,18 +156,41 @@ pub fn make(field: Field, rotations: [Rotation]) -> Plan {
     }
   }
 
-  // Nobody is given an empty plate when another rotation has a slit.
+  // Nobody is given an empty plate when another rotation has a slit, or has room for one.
   claim if succeeds {
     every rotation in rotations {
       if field.mask_at(rotation) returns other and other.has_slit() { result.mask.has_slit() }
     }
   }
 
+  claim if succeeds and not result.mask.has_slit() {
+    every rotation in rotations, index in 0..field.entries.size {
+      not has_room_alone(field.instrument, field.sources(rotation), index)
+    }
+  }
+
   var best: (Rotation, Mask)? = none, trials = List<Trial>()
-  for rotation in rotations {
+  for at, rotation in rotations {
+    invariant trials.size == at
+    invariant best is some((_, leader)) and leader.has_slit()
+      or every i in 0..at, index in 0..field.entries.size {
+        not has_room_alone(field.instrument, field.sources(rotations[i]), index)
+      }
+
+    invariant if best is some((chosen, _)) { rotations[..at].has(chosen) }
     invariant every trial in trials {
       if trial.verdict is :usable(score) {
-        best is some((_, leader)) and score.total <= total_of(leader.holes)
+        best is some((_, leader))
+          and score.total <= total_of(leader.holes)
+          and (score.slits == 0 or leader.has_slit())
+      }
+    }
+
+    invariant every i, trial in trials {
+      if trial.verdict is :usable(score)
+          and best is some((chosen, leader))
+          and not rotations[..=i].has(chosen) {
+        score.total < total_of(leader.holes) or score.slits == 0 and leader.has_slit()
       }
     }
 
@@ -161,6 +200,7 @@ pub fn make(field: Field, rotations: [Rotation]) -> Plan {
       continue
     }
 
+    proof mask.room_makes_a_slit(tried, field.instrument, field.sources(rotation))
     score = Score { total: tried.total(), slits: tried.slit_count(), is_best: tried.is_best }
     trials.push(Trial { rotation, verdict: :usable(score) })
     if best is some((_, leader)) and not beats(tried, leader) { continue }
@@ -168,6 +208,14 @@ pub fn make(field: Field, rotations: [Rotation]) -> Plan {
   }
 
   (rotation, winner) = best else fail NoMask { trials }
+  prove every i, tried_at in rotations {
+    if field.mask_at(tried_at) returns other {
+      trials[i].verdict is :usable(score)
+        and score.total == other.total()
+        and (score.slits > 0) == other.has_slit()
+    }
+  }
+
   Plan { rotation, mask: winner, trials }
 }
 
