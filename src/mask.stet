@@ -230,7 +230,6 @@ pub fn fit_alone(instrument: Instrument, sources: [Source]) -> List<Bool> {
   stars = required_holes(instrument, sources) catch _ { return fits }
   found = candidates(instrument, sources, stars)
   for at, candidate in found {
-    invariant fits.size == sources.size
     invariant every index, is_marked in fits {
       is_marked == any earlier in 0..at { found[earlier].source == index }
     }

@@ -131,7 +131,6 @@ fn plan_in_turn(field: Field, rotations: [Rotation], most: MaskCount) -> List<Pl
     invariant plans.size <= most, are_in_turn(plans, field, rotations), keep_to_visits(plans, field)
     invariant every made in plans { is_indexed(made.mask, field.entries.size) }
     invariant every at in 1..plans.size { plans[at].mask.has_slit() }
-
     invariant plans.is_empty() or not are_stars_impossible(field, rotations)
 
     waiting = field.after(plans)

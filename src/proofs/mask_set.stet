@@ -35,7 +35,4 @@ proof fn one_more_turn(plans: [Plan], next: Plan, field: Field, rotations: [Rota
   require are_in_turn(plans, field, rotations)
   require plan.make(field.after(plans), rotations) returns made and made == next
   claim are_in_turn(plans + [next], field, rotations)
-
-  prove every at in 0..plans.size { (plans + [next])[..at] == plans[..at] }
-  prove (plans + [next])[..plans.size] == plans
 }
