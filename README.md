@@ -8,6 +8,8 @@ tries a list of rotations, keeps the one with the highest total priority, and sa
 - `table.txt`: each target and star, with its number or the reason it was left out, and each
   rotation's total.
 
+With `--masks` it plans a whole set of masks for the field.
+
 ## Running it
 
     stet build
@@ -27,13 +29,48 @@ your own instrument's `--plate` and `--detector`, both in millimeters at the pla
 these and the other options, with their defaults.
 
 It exits with 1 if no rotation suits the required stars, with 2 for a bad option or list, and with 3
-if it couldn't save. If the sheets were saved but its two lines couldn't be printed, it exits with
+if it couldn't save. If the sheets were saved but its lines couldn't be printed, it exits with
 101, or with 141 for a closed pipe.
 
 When hundreds of targets compete with their neighbors across many short stripes, or there are many
 thousands of targets, there may be too many selections to compare. It then makes a good one, and says
 that a better one may exist. With 36 rotations, 1,000 targets usually take under a second. A crowded
 field takes about 10 seconds, and one of 50,000 targets can take 30, or more if thousands get a slit.
+
+## A set of masks
+
+    tmp/main example/targets.csv example/stars.csv --scale 2.9 --stripe 90 --out tmp/set --masks 4
+
+That plans up to 4 masks, and 20 is the most that you can ask for:
+
+    Mask 1, rotation 75°: 29 of 120 targets, total priority 197, 3 alignment stars
+    Mask 2, rotation 65°: 29 of 91 targets, total priority 128, 3 alignment stars
+    Mask 3, rotation 85°: 25 of 62 targets, total priority 87, 5 alignment stars
+    Mask 4, rotation 165°: 17 of 37 targets, total priority 38, 3 alignment stars
+    Masks: 4. Done: 100. Need another mask: 16. Fit at no rotation: 4.
+
+The targets may then have a column `visits`: on how many masks each is wanted, from 1 to 20. Blank
+means 1. A target is waiting until it has that many slits, and then it's done.
+
+Each mask is planned from the targets still waiting, at its own best rotation, and all share one
+center. **Each is the best in its turn, which may not make the best set,** since nothing looks ahead.
+The set ends early when no waiting target can get a slit. A mask's line ends with `(crowded)` if a
+better one may exist. A target fits at no rotation if it would get no slit even as the only target.
+
+Mask K's sheets are `plate-K.svg`, `stripes-K.svg` and `table-K.txt`. For scripts, `index.csv` has a
+row for each target, with its slits as mask:slit pairs:
+
+    name,priority,visits,slits,status
+    G001,8,1,,fits at no rotation
+    G002,1,1,3:25,done
+    G003,8,1,,needs another mask
+
+Each mask takes about as long as a single one. With stripes of 90 mm, 20 masks take half a second
+for 1,000 targets, and about a minute for 50,000.
+
+**Every run that saves first clears the folder of earlier sheets,** with or without `--masks`: the
+three plain ones, those numbered 1 to 20, and `index.csv`. It touches no other file. If one of those
+is a list that it was given, it exits with 2 and changes nothing.
 
 ## What's proved
 
@@ -47,8 +84,8 @@ finish, and say nothing of how long one takes.
   stripe, and each star's hole.
 - Each required star has a hole of its own. A rotation is given up only if no mask there could keep
   these rules, and the stars that it blames do have that fault.
-- None of the masks made at the other rotations has a higher total priority, and the first rotation
-  of a tie wins.
+- None of the masks made at the other rotations has a higher total priority, and of rotations that
+  tie, the first that has a slit wins, or the first if none has.
 - Unless a rotation is marked as crowded, no mask there that keeps these rules has a higher total,
   however it's chosen. So if none is marked, no mask at any rotation tried beats the chosen one.
 - The list that the rotation table is printed from has each rotation in order, with the total and
@@ -56,8 +93,21 @@ finish, and say nothing of how long one takes.
 - The list that the target table is printed from has every target exactly once. A slit number leads
   to that target's own hole, and the slits are numbered from the top down.
 - The reason for leaving something out is true: it does miss the usable plate or the detector, or it
-  does come within the gap of the stripe that's blamed. So nothing is left out while there's room for
-  it. A spare star never keeps a target out.
+  does come within the gap of the stripe that's blamed, or it's done. So nothing that's waiting is
+  left out while there's room for it. A spare star never keeps a target out.
+
+Of a set, it's proved that:
+
+- Each mask is the one that a single run would make with the same center, if the targets that are
+  done could have no slit. So all of the above holds for it, and the first is the single run's own.
+- No target gets more slits than its visits, or two on one mask.
+- There are no more masks than were asked for, and each after the first has a slit. There are fewer
+  only if no waiting target could get a slit at any rotation. The set is refused only if no rotation
+  suits the required stars.
+- The list that the index is written from has every target once, in order, with all of its slits,
+  and each leads to that target's own hole. A target is called done just if it has all its visits.
+  Otherwise it needs another mask if it would get a slit as the only target, and fits at no rotation
+  if nobody could give it one.
 
 Of the files, it's proved that none is changed until a mask has been made.
 
@@ -67,15 +117,18 @@ Of the files, it's proved that none is changed until a mask has been made.
 - How good a crowded rotation's total is. It's compared with taking the targets in order of priority,
   and on five fields with the best total.
 - Reading the lists and options, finding the default center, and projecting the sky onto the plate.
-- Writing the table, the drawings and the two lines that are printed. That includes saying "No mask
-  ... has a higher total" only when no rotation is marked as crowded.
-- That a failing disk, a power cut or a second run never leaves sheets of two masks in one folder,
-  and that neither list is overwritten.
+- That a later mask is, slit for slit, the one that cutting the list by hand would give.
+- Writing the tables, the drawings, the index and the lines that are printed. That includes saying
+  "No mask ... has a higher total" only when no rotation is marked as crowded, and "(crowded)" only
+  when one is.
+- That a failing disk, a power cut or a second run never leaves sheets of two runs in one folder, or
+  an index without its sheets, and that neither list nor any other file is replaced or removed.
 
 `test/sheets.py` runs the built program on clusters of up to 10,000 targets, on sparse fields, and on
 200 tiny instruments of odd and even sizes. It works out every place, hole and reason by itself, and
 the best total at each rotation that isn't crowded, and compares the saved files with those. It also
-checks the compasses, and that no number on a drawing covers another or is hidden.
+checks the compasses, and that no number on a drawing covers another or is hidden. It does the same
+for each mask of about 100 sets, and checks their indexes and last lines.
 
 No rule above rests on a check at run time. Indexes and sums that aren't proved to be in range are
 checked as the program runs, and a failure there would stop it.
