@@ -2,11 +2,16 @@
 
 ## Open questions about the spec
 
-None.
+- **What should `--extend` do where there's no room?** Its ticket adds the amount to each end of each
+  slit. But slits are planned as little as a gap apart, so on most real masks that would overlap
+  stripes or leave the detector, against rules 1 and 3. For now those rules win: just the ends that
+  lack room stop short, and `--gap` and `--margin` are kept too. So a galaxy may be off the middle of
+  its slit, and the sum may be less than was asked for. Would you rather keep each slit centered, at
+  the cost of some sky, or have such a run refused?
 
 ## Rules that must always hold
 
-Rules 1 to 6 hold for a single mask, and for every mask of a set.
+Rules 1 to 6 hold for a single mask, and for every mask of a set, with or without `--extend`.
 
 1. No two stripes overlap, whether they come from targets or from stars.
 2. Each required alignment star has a hole of its own, or else no mask is made.
@@ -20,6 +25,8 @@ Rules 1 to 6 hold for a single mask, and for every mask of a set.
 8. No target gets more slits than its visits, or two on one mask, and the index agrees with the plates.
 9. A folder never holds sheets of two runs, even after a failure.
 10. Neither list is ever replaced or removed, and no file but a sheet is touched.
+11. `--extend` never changes which targets get a slit, and never makes a slit shorter.
+12. The table's ends and the printed sum agree with the slits on the plates.
 
 ## Other rules that a user would notice
 
@@ -32,6 +39,13 @@ Rules 1 to 6 hold for a single mask, and for every mask of a set.
 - Of rotations with the same total, the first that has a slit wins, or the first if none has. One
   that's listed twice is tried once, even as 0 and 360.
 - A stripe is centered on its hole, runs across the plate, and is as tall as the hole.
+- With `--extend`, an end of a slit gets the whole amount unless it first reaches the margin, the
+  detector's edge or the gap around another stripe, even a spare star's. The other end isn't affected.
+- Two slits that grow toward each other are each offered half of the room between them, rounded down
+  to a micron. Whatever is still free then goes to the slits in the order of their numbers.
+- The table's rows `Slits` and `Extended` give the planned size and the amount asked for. Its totals
+  and reasons are about slits of the planned size. Only targets with a slit have `top mm` and
+  `bottom mm`, and the line "Slit length added" is in no sheet.
 - Without `--center`, the plate points at the median of the whole list of targets, at every rotation
   and on every mask of a set.
 - Slits are numbered from 1 on each mask, from the top of the plate down. The required stars' holes
