@@ -2,6 +2,15 @@
 // would take it into the margin, off the detector or within the gap of another stripe.
 import ./geometry { Length, Rect }
 import ./instrument { Hole, Instrument }
+import ./mask { Mask }
+import ./plan { Plan }
+
+// The plan with up to `amount` added to each end of each slit, or as it is if there's no amount.
+pub fn apply(instrument: Instrument, made: Plan, amount: Length?) -> Plan {
+  asked = amount else return made
+  holes = lengthen(instrument, made.mask.holes, asked)
+  Plan { ..made, mask: Mask { ..made.mask, holes }, extension: asked }
+}
 
 // Each slit first gets its share of the room, so that none is crowded out by a neighbor. Then each
 // takes what its neighbors couldn't use.

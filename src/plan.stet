@@ -1,5 +1,6 @@
 // Tries each rotation, and keeps the mask with the highest total priority.
 import ./catalog { Entry }
+import ./geometry { Length }
 import ./instrument { Hole, Instrument, Source }
 import ./mask {
   Mask, Unusable, has_room_alone, is_unbeaten, keeps_the_rules, lay_out, stars_allow_a_mask,
@@ -24,7 +25,12 @@ pub type Verdict = usable(Score) | unusable(Unusable)
 pub data Trial { rotation: Rotation, verdict: Verdict }
 
 // The mask's sources are the field's entries, in the same order.
-pub data Plan { rotation: Rotation, mask: Mask, trials: List<Trial> }
+pub data Plan {
+  rotation: Rotation,
+  mask: Mask,
+  trials: List<Trial>,
+  extension: Length? = none,  // what was asked for at each end, if the slits have been lengthened
+}
 
 // Each rotation failed, because of the required stars.
 pub data NoMask { trials: List<Trial> }

@@ -1,6 +1,6 @@
 // The numbered target table, and the words that the command and the drawings share with it.
 import unicode
-import ./geometry { Extent, millimeters }
+import ./geometry { Extent, Length, millimeters }
 import ./instrument { Misfit }
 import ./mask { Outcome, Unusable }
 import ./mask_set { MaskSet }
@@ -58,7 +58,7 @@ pub fn set_summary(set: MaskSet) -> Text {
 pub fn full_text(field: Field, made: Plan, number: Int? = none) -> Text {
   sections = [
     summary(field, made, number),
-    setup_table(field),
+    setup_table(field, made.extension),
     target_table(field, made),
     star_table(field, made),
     rotation_table(field, made.trials, made.rotation),
@@ -66,9 +66,9 @@ pub fn full_text(field: Field, made: Plan, number: Int? = none) -> Text {
   sections.join("\n")
 }
 
-fn setup_table(field: Field) -> Text {
+fn setup_table(field: Field, extension: Length?) -> Text {
   spectrograph = field.instrument
-  rows: List<List<Text>> = [
+  var rows: List<List<Text>> = [
     ["Center", "{field.pointing.center} (RA,Dec in degrees)"],
     ["Scale", "{field.pointing.scale} arcsec/mm"],
     ["Plate", "{dimensions(spectrograph.plate)}, with a margin of {mm(spectrograph.margin)} mm"],
@@ -80,6 +80,10 @@ fn setup_table(field: Field) -> Text {
       "{mm(spectrograph.stripe_length)} mm long, at least {mm(spectrograph.gap)} mm apart",
     ],
   ]
+  if extension is some(amount) {
+    rows.push(["Extended", "{mm(amount)} mm at each end of a slit, where there's room"])
+  }
+
   unicode.format_table(rows, [])
 }
 
@@ -108,20 +112,35 @@ fn listed(field: Field, outcomes: [Outcome], are_targets: Bool) -> List<Size> {
 }
 
 fn target_table(field: Field, made: Plan) -> Text {
-  entry_table(field, made, ["Slit", "Target", "Priority"], listed(field, made.mask.outcomes, true))
+  targets = listed(field, made.mask.outcomes, true)
+  entry_table(field, made, ["Slit", "Target", "Priority"], targets, made.extension is not none)
 }
 
 fn star_table(field: Field, made: Plan) -> Text {
-  entry_table(field, made, ["Hole", "Star", "Required"], listed(field, made.mask.outcomes, false))
+  stars = listed(field, made.mask.outcomes, false)
+  entry_table(field, made, ["Hole", "Star", "Required"], stars, shows_ends: false)
 }
 
-fn entry_table(field: Field, made: Plan, headings: List<Text>, indexes: [Size]) -> Text {
-  rows = [headings + ["RA", "Dec", "x mm", "y mm", "Left out because"]]
-    + indexes.map(index => entry_row(field, made, index))
-  unicode.format_table(rows, [:right, :left, :right, :right, :right, :right, :right])
+fn entry_table(
+  field: Field,
+  made: Plan,
+  headings: List<Text>,
+  indexes: [Size],
+  shows_ends: Bool,
+) -> Text {
+  places = place_headings(shows_ends)
+  rows = [headings + ["RA", "Dec"] + places + ["Left out because"]]
+    + indexes.map(index => entry_row(field, made, index, shows_ends))
+  var alignments: List<unicode.Align> = [:right, :left, :right, :right, :right]
+  alignments.grow_by(places.size, :right)
+  unicode.format_table(rows, alignments)
 }
 
-fn entry_row(field: Field, made: Plan, index: Size) -> List<Text> {
+fn place_headings(shows_ends: Bool) -> List<Text> {
+  if shows_ends { ["x mm", "y mm", "top mm", "bottom mm"] } else { ["x mm", "y mm"] }
+}
+
+fn entry_row(field: Field, made: Plan, index: Size, shows_ends: Bool) -> List<Text> {
   entry = field.entries[index]
   rank: Text = match entry.role {
     :target(priority) => "{priority}"
@@ -137,15 +156,21 @@ fn entry_row(field: Field, made: Plan, index: Size) -> List<Text> {
   ]
   match made.mask.outcomes[index] {
     :cut(at) => {
-      center = made.mask.holes[at].center
-      ["{hole_number(at)}"] + about + [millimeters(center.x).text(), millimeters(center.y).text()]
+      hole = made.mask.holes[at]
+      var places: List<Int> = [hole.center.x, hole.center.y]
+      if shows_ends { places.extend([hole.opening.top, hole.opening.bottom]) }
+      ["{hole_number(at)}"] + about + places.map(microns => millimeters(microns).text())
     }
-    :blocked_by(at) => left_out_row(about, "stripe too close to {hole_name(field, made, at)}")
-    :misfit(reason) => left_out_row(about, misfit_words(field, index, reason))
+    :blocked_by(at) =>
+      left_out_row(about, shows_ends, "stripe too close to {hole_name(field, made, at)}")
+    :misfit(reason) => left_out_row(about, shows_ends, misfit_words(field, index, reason))
   }
 }
 
-fn left_out_row(about: List<Text>, reason: Str) -> List<Text> { ["-"] + about + ["", "", reason] }
+fn left_out_row(about: List<Text>, shows_ends: Bool, reason: Str) -> List<Text> {
+  blanks = List.filled<Text>(place_headings(shows_ends).size, "")
+  ["-"] + about + blanks + [reason]
+}
 
 pub fn hole_name(field: Field, made: Plan, at: Size) -> Text {
   hole = made.mask.holes[at]

@@ -1,6 +1,7 @@
 import random
 import ./catalog { Entry }
 import ./samples { entry, toy_field }
+import ./extension
 
 test "the whole table, with every reason for leaving something out" {
   field = toy_field([
@@ -40,6 +41,44 @@ test "the whole table, with every reason for leaving something out" {
     Rotation  Slits  Total  Note
           0°      2      6  chosen
          90°      -      -  required star guide: off the usable plate
+
+    """
+}
+
+test "a lengthened mask's table has the amount asked for, and the ends that each slit got" {
+  field = toy_field([
+    entry("low", :target(3), 0, -8),
+    entry("between", :target(5), 0, 0),
+    entry("high", :target(3), 0, 10),
+    entry("far", :target(9), 200, 0),
+    entry("guide", :required_star, 35, 22),
+    entry("spare", :spare_star, 5, -10),
+  ])
+  expect full_text(field, extension.apply(field.instrument, plan.make(field, [0]), 4)) == """
+    Rotation 0°: 2 of 4 targets, total priority 6, 1 alignment star
+    No mask at the 1 rotation tried has a higher total.
+
+    Center      10.000000,0.000000 (RA,Dec in degrees)
+    Scale       360 arcsec/mm
+    Plate       0.12 x 0.1 mm, with a margin of 0.005 mm
+    Detector    0.14 x 0.08 mm
+    Slits       0.002 x 0.01 mm
+    Star holes  0.006 mm square
+    Stripes     0.04 mm long, at least 0.002 mm apart
+    Extended    0.004 mm at each end of a slit, where there's room
+
+    Slit  Target   Priority         RA        Dec   x mm    y mm  top mm  bottom mm  Left out because
+       1  high            3  10.000000   0.001000  0.000   0.010   0.017      0.002
+       2  low             3  10.000000  -0.000800  0.000  -0.008   0.000     -0.017
+       -  far             9   9.980000   0.000000                                    off the usable plate
+       -  between         5  10.000000   0.000000                                    stripe too close to slit 1 (high)
+
+    Hole  Star   Required        RA        Dec   x mm   y mm  Left out because
+       3  guide       yes  9.996500   0.002200  0.035  0.022
+       -  spare        no  9.999500  -0.001000                stripe too close to slit 2 (low)
+
+    Rotation  Slits  Total  Note
+          0°      2      6  chosen
 
     """
 }
