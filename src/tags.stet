@@ -44,7 +44,10 @@ pub fn Tag.kept_on_stripe(self, view: Rect) -> Tag {
     @hole.opening.left - max(stripe.left, view.left)
   }
 
-  size = min(@size, (stripe.top - stripe.bottom) * 85 / 100)
+  // The tag is level with the object, which may be off the middle of a slit that was lengthened.
+  // A centered stripe has any odd micron on top, so for one of those this is its whole height.
+  height = min(2 * (stripe.top - @hole.center.y), 2 * (@hole.center.y - stripe.bottom) + 1)
+  size = min(@size, height * 85 / 100)
   if size * reach_of(@words) <= room * 100 { return Tag { ..self, size } }
   Tag { ..self, words: @number, size: min(size, room * 100 / reach_of(@number)) }
 }
