@@ -12,6 +12,14 @@ pub fn apply(instrument: Instrument, made: Plan, amount: Length?) -> Plan {
   Plan { ..made, mask: Mask { ..made.mask, holes }, extension: asked }
 }
 
+// How much longer the plan's slits are than the instrument's, in all.
+pub fn length_added(instrument: Instrument, made: Plan) -> Int {
+  made.mask.holes.sum(hole => {
+    length = hole.opening.top - hole.opening.bottom
+    if hole.role is :target(_) { length - instrument.slit.height } else { 0 }
+  })
+}
+
 // Each slit first gets its share of the room, so that none is crowded out by a neighbor. Then each
 // takes what its neighbors couldn't use.
 fn lengthen(instrument: Instrument, planned: [Hole], amount: Length) -> List<Hole> {

@@ -1,10 +1,12 @@
-// slitmask TARGETS STARS --scale ARCSEC_PER_MM --stripe MM --out FOLDER [--masks N]
+// slitmask TARGETS STARS --scale ARCSEC_PER_MM --stripe MM --out FOLDER [OPTIONS]
 //
 // Reads the two lists, plans the masks and saves the sheets. No other module touches a file.
 import cli
 import io
 import system
 import ./catalog { BadList, Entry, most_masks }
+import ./extension
+import ./geometry { Length }
 import ./index
 import ./mask_set
 import ./options { Options }
@@ -99,26 +101,29 @@ fn mask_sheets(field: Field, made: Plan, number: Int?) -> List<Sheet> {
   ]
 }
 
-fn make_output(field: Field, given: Options) -> Output {
+fn make_output(field: Field, given: Options, amount: Length?) -> Output {
   most = given.masks else {
-    made = plan.make(field, given.angles())
-    return Output { sheets: mask_sheets(field, made, none), summary: report.summary(field, made) }
+    made = extension.apply(field.instrument, plan.make(field, given.angles()), amount)
+    summary = report.summary(field, made) + report.extension_summary(field, [made])
+    return Output { sheets: mask_sheets(field, made, none), summary }
   }
 
   set = mask_set.make(field, given.angles(), most)
+  plans = set.plans.map(made => extension.apply(field.instrument, made, amount))
   var sheets = List<Sheet>()
-  for at, made in set.plans {
+  for at, made in plans {
     sheets.append(mask_sheets(set.field_before(at), made, report.mask_number(at)))
   }
 
   // The index comes last, so that it's never there without the sheets that it names.
   sheets.push(Sheet { name: index_name, text: index.text(set) })
-  Output { sheets, summary: report.set_summary(set) }
+  Output { sheets, summary: report.set_summary(set) + report.extension_summary(field, plans) }
 }
 
 fn run(given: Options) {
+  amount = given.extension() catch bad { fail Failure.bad_input(bad.message) }
   field = read_field(given)
-  Output { sheets, summary } = make_output(field, given) catch refusal {
+  Output { sheets, summary } = make_output(field, given, amount) catch refusal {
     fail Failure.no_mask(report.rotation_table(field, refusal.trials, none))
   }
 

@@ -235,6 +235,101 @@ test "a set is refused for bad visits, a bad count or stars that don't fit" with
   })
 }
 
+const three_in_a_column = "name,ra,dec,priority\nA,180,0,5\nB,180,0.020,3\nC,180,-0.020,2\n"
+const upright = "--center 180,0 --rotations 0"
+const none_higher = "No mask at the 1 rotation tried has a higher total."
+
+test "--extend lengthens the slits on every sheet, and prints the sum" with scenarios {
+  with_tool(() => {
+    expect run_set(three_in_a_column, one_star, "{upright} --extend 3.6") == printed([
+      "Rotation 0°: 3 of 3 targets, total priority 10, 1 alignment star",
+      none_higher,
+      "Slit length added: 6.000 mm.",
+    ])
+    expect saved("table.txt").contains("\nExtended    1 mm ")
+    expect saved("table.txt").contains("  0.000   20.000   22.111     17.889\n")
+    expect saved("plate.svg")
+      .contains(`<rect x="-0.139" y="-22.111" width="0.278" height="4.222"/>`)
+    expect saved("stripes.svg").contains(`<rect x="-45" y="-22.111" width="90" height="4.222"/>`)
+  })
+}
+
+test "the amount is rounded for each end, and only slits count toward the sum" with scenarios {
+  with_tool(() => {
+    list = "name,ra,dec,priority\nA,180,0,5\nB,180.010,0,3\nC,180,-0.020,0\nE,180,0.200,9\n"
+    expect run_set(list, "{one_star}S2,179.970,-0.040,no\n", "{upright} --extend 2") == printed([
+      "Rotation 0°: 2 of 4 targets, total priority 5, 2 alignment stars",
+      none_higher,
+      "Slit length added: 2.224 mm.",
+    ])
+    far = "name,ra,dec,priority\nE,180,0.200,9\n"
+    expect run_set(far, one_star, "{upright} --extend 3.6") == printed([
+      "Rotation 0°: 0 of 1 target, total priority 0, 1 alignment star",
+      none_higher,
+      "Slit length added: 0.000 mm.",
+    ])
+  })
+}
+
+test "slits are lengthened at the rotation that's chosen" with scenarios {
+  with_tool(() => {
+    row = "name,ra,dec,priority\nA,180,0,5\nB,180.020,0,3\nC,179.980,0,2\n"
+    expect run_set(row, one_star, "--center 180,0 --rotations 0,90 --extend 9") == printed([
+      "Rotation 90°: 3 of 3 targets, total priority 10, 1 alignment star",
+      "No mask at the 2 rotations tried has a higher total.",
+      "Slit length added: 15.000 mm.",
+    ])
+  })
+}
+
+test "every mask of a set is lengthened, and the index stays the same" with scenarios {
+  with_tool(() => {
+    list = "name,ra,dec,priority,visits\nA,180,0,5,2\nB,180.010,0,3,\nD,180,0.020,1,1\n"
+    expect run_set(list, one_star, "{upright} --masks 5").exit_code == 0
+    plain_index = saved("index.csv")
+    expect run_set(list, one_star, "{upright} --masks 5 --extend 1.8") == printed([
+      "Mask 1, rotation 0°: 2 of 3 targets, total priority 6, 1 alignment star",
+      "Mask 2, rotation 0°: 1 of 2 targets, total priority 5, 1 alignment star",
+      "Mask 3, rotation 0°: 1 of 1 target, total priority 3, 1 alignment star",
+      "Masks: 3. Done: 3. Need another mask: 0. Fit at no rotation: 0.",
+      "Slit length added: 4.000 mm.",
+    ])
+    expect saved("index.csv") == plain_index
+  })
+}
+
+test "the sum is what there was room for, and has no commas" with scenarios {
+  with_tool(() => {
+    // The stripes fill all from the detector's bottom to the star's stripe, but for three gaps.
+    result = run_set(three_in_a_column, one_star, "{upright} --extend 3600000")
+    expect result.stdout.ends_with("\nSlit length added: 106.879 mm.\n")
+
+    huge = "--plate 9000x9000 --detector 9000x9000 --extend 3600"
+    alone = run_set("name,ra,dec,priority\nA,180,0,5\n", "", "{upright} {huge}")
+    expect alone.stdout.ends_with("\nSlit length added: 2000.000 mm.\n")
+  })
+}
+
+test "a run that's refused prints no sum, and a bad amount is refused" with scenarios {
+  with_tool(() => {
+    no_mask = run_set(three_in_a_column, "S1,180,0.200,yes\n", "{upright} --extend 3.6")
+    expect no_mask.exit_code == 1 and no_mask.stdout.is_empty()
+    expect no_mask.stderr.contains("required")
+    for bad in ["0", "-1", "0.001", "3600001"] {
+      expect run_set(three_in_a_column, one_star, "{upright} --extend {bad}")
+        == refused("at this --scale, --extend isn't from 0.001 to 1000000 mm")
+    }
+
+    for word in ["more", "nan", "inf"] {
+      result = run_set(three_in_a_column, one_star, "{upright} --extend {word}")
+      expect result.exit_code == 2 and result.stdout.is_empty()
+      expect result.stderr.contains("--extend")
+    }
+
+    expect read_file("mask/table.txt") is none
+  })
+}
+
 const sheet_names: List<Text> = ["table.txt", "stripes.svg", "plate.svg"]
 
 fn folder_contents() -> List<Text?> { sheet_names.map(name => read_file("mask/{name}")) }

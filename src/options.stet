@@ -21,9 +21,10 @@ pub data Options {
   // the detector's size, measured at the plate
   detector: Sides = Sides { width: 220, height: 150 },
   slit_length: F64 = 8.0,  // along the sky, across the stripe
-  slit_width: F64 = 1.0,   // along the stripe
-  star_box: F64 = 4.0,     // the side of an alignment star's hole
-  gap: Distance = 0.3,     // the least distance between two stripes
+  slit_width: F64 = 1.0,  // along the stripe
+  star_box: F64 = 4.0,  // the side of an alignment star's hole
+  gap: Distance = 0.3,  // the least distance between two stripes
+  extend: F64?,  // once a mask is planned, add this to each end of each slit, where there's room
 }
 
 pub Options is cli.Cli {
@@ -42,6 +43,7 @@ pub Options is cli.Cli {
   slit_width as "--slit-width ARCSEC"
   star_box as "--star-box ARCSEC"
   gap as "--gap MM"
+  extend as "--extend ARCSEC"
 }
 
 pub data BadOption { message: Text }
@@ -141,6 +143,9 @@ pub fn Options.instrument(self) -> Instrument {
     gap: @gap.units,
   }
 }
+
+// What's asked for at each end of a slit, if anything is.
+pub fn Options.extension(self) -> Length? { on_plate("--extend", try @extend, @scale) }
 
 fn on_plate(option: Str, arcseconds: F64, scale: Scale) -> Length {
   (arcseconds / scale * 1000.0).round().to_int(1, max_microns)

@@ -1,5 +1,6 @@
 // The numbered target table, and the words that the command and the drawings share with it.
 import unicode
+import ./extension
 import ./geometry { Extent, Length, millimeters }
 import ./instrument { Misfit }
 import ./mask { Outcome, Unusable }
@@ -55,6 +56,13 @@ pub fn set_summary(set: MaskSet) -> Text {
     + "Fit at no rotation: {set.count(:fits_at_no_rotation)}.\n"
 }
 
+// The last line that a run prints, or nothing if it didn't lengthen its slits.
+pub fn extension_summary(field: Field, plans: [Plan]) -> Text {
+  if plans.all(made => made.extension is none) { return "" }
+  added = plans.sum(made => extension.length_added(field.instrument, made))
+  "Slit length added: {millimeters(added).text()} mm.\n"
+}
+
 pub fn full_text(field: Field, made: Plan, number: Int? = none) -> Text {
   sections = [
     summary(field, made, number),
@@ -66,7 +74,7 @@ pub fn full_text(field: Field, made: Plan, number: Int? = none) -> Text {
   sections.join("\n")
 }
 
-fn setup_table(field: Field, extension: Length?) -> Text {
+fn setup_table(field: Field, asked: Length?) -> Text {
   spectrograph = field.instrument
   var rows: List<List<Text>> = [
     ["Center", "{field.pointing.center} (RA,Dec in degrees)"],
@@ -80,7 +88,7 @@ fn setup_table(field: Field, extension: Length?) -> Text {
       "{mm(spectrograph.stripe_length)} mm long, at least {mm(spectrograph.gap)} mm apart",
     ],
   ]
-  if extension is some(amount) {
+  if asked is some(amount) {
     rows.push(["Extended", "{mm(amount)} mm at each end of a slit, where there's room"])
   }
 

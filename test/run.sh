@@ -36,3 +36,4 @@ expect_text err "the sheets weren't all saved"
 
 expect_exit 0 "$PROGRAM" --help
 expect_text out usage
+expect_text out '--extend ARCSEC'
