@@ -9,6 +9,7 @@ import collections
 import csv
 import dataclasses
 import functools
+import glob
 import itertools
 import math
 import os
@@ -44,6 +45,7 @@ class Setup:
     gap: int = 300
     rotations: tuple = tuple(range(0, 180, 5))
     center: tuple = None
+    extend: int = 0  # what's asked for at each end of a slit
     options: str = ""
     is_crowded: bool = False  # whether the program is expected to give up on the best total
 
@@ -146,6 +148,8 @@ def run(entries, setup, *more_options):
     options = f"--scale {setup.scale} --stripe {setup.stripe / 1000} --out mask {setup.options}"
     if setup.center:
         options += f" --center {setup.center[0]},{setup.center[1]}"
+    if setup.extend:
+        options += f" --extend {setup.extend * setup.scale / 1000}"
     command = [os.environ["PROGRAM"], "targets.csv", "stars.csv", *options.split(), *more_options]
     return subprocess.run(command, capture_output=True, encoding="utf-8")
 
@@ -259,6 +263,65 @@ def check_entries(entry_rows, entries, setup, rotation):
     return cut
 
 
+def with_ends(hole, top, bottom):
+    opening, stripe = (rect[:2] + (bottom, top) for rect in (hole.opening, hole.stripe))
+    return hole._replace(opening=opening, stripe=stripe)
+
+
+def check_ends(planned, ends, setup):
+    """`ends` has the table's top and bottom for each slit. Returns the holes with those ends."""
+    cut = {name: with_ends(it, *ends[name]) if name in ends else it for name, it in planned.items()}
+
+    def is_allowed(name, hole, holes):
+        return (
+            is_within(hole.opening, setup.plate, setup.margin)
+            and is_within(hole.stripe, setup.detector)
+            and not any(clash(hole, holes[other], setup) for other in holes if other != name)
+        )
+
+    for name, (top, bottom) in ends.items():
+        assert is_allowed(name, cut[name], cut), name
+        low, high = planned[name].opening[2:]
+        for added, is_top in (top - high, True), (low - bottom, False):
+            assert 0 <= added <= setup.extend, name
+            if added == setup.extend:
+                continue
+
+            def moved(hole, by):
+                was_bottom, was_top = hole.opening[2:]
+                return with_ends(hole, was_top + by * is_top, was_bottom - by * (not is_top))
+
+            # An end that's short couldn't go a micron further.
+            assert not is_allowed(name, moved(cut[name], 1), cut), name
+
+            # Nor did it get less than its share. That micron wouldn't fit even if no other slit had
+            # grown by more than this end.
+            more = added + 1
+            alike = dict(planned)
+            for other in ends:
+                its_bottom, its_top = planned[other].opening[2:]
+                alike[other] = with_ends(
+                    planned[other], its_top + more * (not is_top), its_bottom - more * is_top
+                )
+            assert not is_allowed(name, moved(planned[name], more), alike), name
+    return cut
+
+
+def without_sum(stdout, setup):
+    """Checks the last line against the saved plates, and returns what's printed before it."""
+    if not setup.extend:
+        return stdout
+    added = 0
+    for path in glob.glob("mask/plate*.svg"):
+        with open(path.replace("plate", "table").replace(".svg", ".txt"), encoding="utf-8") as file:
+            slits = sum(row[0] != "-" for row in rows(file.read().split("\n\n")[2]))
+        holes = rects(xml.parse(path).getroot(), "holes")
+        added += sum(top - bottom - setup.slit[1] for _, _, bottom, top in holes[:slits])
+    *lines, last_line = stdout.splitlines(keepends=True)
+    assert last_line == f"Slit length added: {added // 1000}.{added % 1000:03} mm.\n"
+    return "".join(lines)
+
+
 def star_faults(entries, setup, rotation):
     """Returns each true reason why there can't be a mask at this rotation."""
     required = (name for name, entry in entries.items() if entry.rank == "yes")
@@ -345,7 +408,7 @@ def check(entries, setup):
     assert result.returncode == 0, result.stderr
     with open("mask/table.txt", encoding="utf-8") as file:
         table = file.read()
-    assert result.stdout == table.split("\n\n")[0] + "\n"
+    assert without_sum(result.stdout, setup) == table.split("\n\n")[0] + "\n"
     check_mask(table, entries, setup)
     return table
 
@@ -366,7 +429,13 @@ def check_mask(table, entries, setup, number=None, done={}):
     check_trials(trials, entries, setup)
     [chosen] = [row for row in trials if row[-1].startswith("chosen")]
     rotation = float(chosen[0].rstrip("°"))
-    cut = check_entries(waiting + rows(star_table), entries, setup, rotation)
+    ends = {}
+    if setup.extend:
+        assert about.splitlines()[-1].split()[:3] == ["Extended", f"{setup.extend / 1000:g}", "mm"]
+        ends = {row[1]: tuple(map(microns, row[7:])) for row in waiting if row[0] != "-"}
+        waiting = [row[:7] for row in waiting]
+    planned = check_entries(waiting + rows(star_table), entries, setup, rotation)
+    cut = check_ends(planned, ends, setup)
     check_drawings(cut, entries, setup, suffix)
     check_dots(f"mask/stripes{suffix}.svg", cut, entries, setup, rotation)
     for path in f"mask/plate{suffix}.svg", f"mask/stripes{suffix}.svg":
@@ -419,7 +488,7 @@ def check_set(entries, setup, most):
         return ""
 
     assert result.returncode == 0, result.stderr
-    *lines, last_line = result.stdout.splitlines()
+    *lines, last_line = without_sum(result.stdout, setup).splitlines()
     assert 1 <= len(lines) <= most
     kinds = ("table-%d.txt", "stripes-%d.svg", "plate-%d.svg")
     sheets = [kind % (at + 1) for at in range(len(lines)) for kind in kinds]
@@ -463,6 +532,23 @@ def check_set(entries, setup, most):
         f"Fit at no rotation: {counts['fits at no rotation']}."
     )
     return seen + index
+
+
+def check_extended(entries, setup, amount, most=None):
+    """Checks a run with --extend, and that its tables and index say all that a plain run's do."""
+
+    def cells(text):
+        return [re.split(" {2,}", line.strip()) for line in text.splitlines()]
+
+    def checked(setup):
+        return cells(check_set(entries, setup, most) if most else check(entries, setup))
+
+    plain = checked(setup)
+    longer = checked(dataclasses.replace(setup, extend=amount))
+
+    # Only the targets' headings and the slits' rows have nine cells or more.
+    without_ends = (row[:7] + row[9:] if len(row) >= 9 else row for row in longer)
+    assert [row for row in without_ends if row[0] != "Extended"] == plain
 
 
 def with_visits(entries, seed):
@@ -578,3 +664,14 @@ for seed in range(200, 300):
     seen += check_set(with_visits(entries, seed), setup, seed % 20 + 1)
 for kind in "on mask 1\n", "on masks 1, 2", ",done", "needs another", "fits at no", " 20:":
     assert kind in seen, kind
+
+# In a cluster, few ends have room for all that's asked.
+check_extended(cluster(200, center), Setup(stripe=90_000), 1_000)
+upright = Setup(stripe=25_000, rotations=(0,), options="--rotations 0")
+check_extended(cluster(500, center), upright, 9_000)
+check_extended(with_visits(cluster(200, center), 0), Setup(stripe=90_000), 2_000, most=4)
+check_extended(*sparse_field(0, 500, 3_000), 20_000)
+check_extended(cluster(10_000, center), crowded, 1_000)
+for seed in range(300, 400):
+    entries, setup = tiny_field(seed)
+    check_extended(with_visits(entries, seed), setup, (1, 2, 3, 5, 60)[seed % 5], most=seed % 4)
