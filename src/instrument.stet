@@ -98,6 +98,13 @@ pub spec fn Instrument.is_sound(self, hole: Hole) -> Bool {
     and @is_recorded(hole)
 }
 
+// Each hole is sound, and no two clash.
+pub spec fn Instrument.are_sound(self, holes: [Hole]) -> Bool {
+  (every hole in holes { @is_sound(hole) }) and every i in 0..holes.size, j in 0..holes.size {
+    if i != j { not @clash(holes[i], holes[j]) }
+  }
+}
+
 // The opening and the stripe both lie around the hole's center, and have the sizes that were given.
 spec fn Instrument.is_in_shape(self, hole: Hole) -> Bool {
   (width, height) = match hole.role {
@@ -109,12 +116,12 @@ spec fn Instrument.is_in_shape(self, hole: Hole) -> Bool {
     and hole.stripe.is_around(hole.center, @stripe_length, height)
 }
 
-spec fn Instrument.is_on_plate(self, hole: Hole) -> Bool {
+pub spec fn Instrument.is_on_plate(self, hole: Hole) -> Bool {
   @plate_rect().holds(hole.opening, @margin)
 }
 
 // The detector sees a target's whole stripe, or a star's hole.
-spec fn Instrument.is_recorded(self, hole: Hole) -> Bool {
+pub spec fn Instrument.is_recorded(self, hole: Hole) -> Bool {
   @detector_rect().holds(if hole.role is :target(_) { hole.stripe } else { hole.opening })
 }
 

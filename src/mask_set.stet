@@ -36,6 +36,10 @@ pub fn make(field: Field, rotations: [Rotation], most: MaskCount) -> MaskSet {
     tell_of(result.targets, field, rotations, result.plans, field.entries.size)
   }
 
+  claim if succeeds {
+    every made in result.plans { field.instrument.are_sound(made.mask.holes) }
+  }
+
   plans = plan_in_turn(field, rotations, most)
   MaskSet { field, targets: progress(field, rotations, plans), plans }
 }
@@ -126,10 +130,15 @@ fn plan_in_turn(field: Field, rotations: [Rotation], most: MaskCount) -> List<Pl
     every made in result { is_indexed(made.mask, field.entries.size) }
   }
 
+  claim if succeeds {
+    every made in result { field.instrument.are_sound(made.mask.holes) }
+  }
+
   var plans = List<Plan>()
   while plans.size < most {
     invariant plans.size <= most, are_in_turn(plans, field, rotations), keep_to_visits(plans, field)
     invariant every made in plans { is_indexed(made.mask, field.entries.size) }
+    invariant every made in plans { field.instrument.are_sound(made.mask.holes) }
     invariant every at in 1..plans.size { plans[at].mask.has_slit() }
     invariant plans.is_empty() or not are_stars_impossible(field, rotations)
 
