@@ -8,7 +8,7 @@ tries a list of rotations, keeps the one with the highest total priority, and sa
 - `table.txt`: each target and star, with its number or the reason it was left out, and each
   rotation's total.
 
-With `--masks` it plans a whole set of masks for the field.
+With `--masks` it plans a whole set of masks for the field, and with `--extend` it lengthens the slits.
 
 ## Running it
 
@@ -72,6 +72,28 @@ for 1,000 targets, and about a minute for 50,000.
 three plain ones, those numbered 1 to 20, and `index.csv`. It touches no other file. If one of those
 is a list that it was given, it exits with 2 and changes nothing.
 
+## Longer slits, for more sky
+
+    tmp/main example/targets.csv example/stars.csv --scale 2.9 --stripe 90 --out tmp/mask --extend 4
+
+That plans the same mask as before, and then adds up to 4 arcseconds to each end of each slit. The
+rotation, the targets, the stars and their numbers don't change, as they would with `--slit-length`.
+With `--masks` it lengthens the slits of every mask. A last line sums what was added to them all:
+
+    Rotation 75°: 29 of 120 targets, total priority 197, 3 alignment stars
+    No mask at the 36 rotations tried has a higher total.
+    Slit length added: 43.829 mm.
+
+**An end gets less than you asked for if there's no room.** It stops at the plate's margin, at the
+detector's edge, or a gap away from another stripe, and two slits that face each other share the room
+between them. Above, the whole amount would have come to 79.982 mm.
+
+So a galaxy may be off the middle of its slit. In the table, `x mm` and `y mm` are still the galaxy's
+place, and `top mm` and `bottom mm` are the ends that the slit really has. The row `Extended` is the
+amount that was asked for.
+
+This takes no noticeable time unless thousands get a slit. With 47,000 slits, it adds half a minute.
+
 ## What's proved
 
 The proofs start from each object's place on the plate and the instrument's sizes, in whole microns.
@@ -109,6 +131,17 @@ Of a set, it's proved that:
   Otherwise it needs another mask if it would get a slit as the only target, and fits at no rotation
   if nobody could give it one.
 
+All of that is about the slits as they're planned. Of lengthening them, it's proved that:
+
+- The rotation, the totals, the holes' numbers and what became of each target and star stay the same.
+  So do the stars' holes, and each slit's width and its galaxy's place.
+- No end moves inward, or outward by more than the amount, and each stripe is as tall as its slit.
+- Still no two stripes overlap or come closer than the gap, and no two holes overlap. Every hole is
+  still clear of the margin, and the detector still sees each target's whole stripe.
+- An end gets less than the amount only if going further would break one of those rules. If there's
+  room for the whole amount at every end, they all get it.
+- A stripe that's blamed for keeping something out still does.
+
 Of the files, it's proved that none is changed until a mask has been made.
 
 ## What's only tested
@@ -118,6 +151,8 @@ Of the files, it's proved that none is changed until a mask has been made.
   and on five fields with the best total.
 - Reading the lists and options, finding the default center, and projecting the sky onto the plate.
 - That a later mask is, slit for slit, the one that cutting the list by hand would give.
+- How two slits share the room between them, and that the table's ends and the printed sum agree
+  with the plates.
 - Writing the tables, the drawings, the index and the lines that are printed. That includes saying
   "No mask ... has a higher total" only when no rotation is marked as crowded, and "(crowded)" only
   when one is.
@@ -128,7 +163,9 @@ Of the files, it's proved that none is changed until a mask has been made.
 200 tiny instruments of odd and even sizes. It works out every place, hole and reason by itself, and
 the best total at each rotation that isn't crowded, and compares the saved files with those. It also
 checks the compasses, and that no number on a drawing covers another or is hidden. It does the same
-for each mask of about 100 sets, and checks their indexes and last lines.
+for each mask of about 100 sets, and checks their indexes and last lines. It runs about 100
+fields with and without `--extend`, compares their tables and indexes, and checks each slit's ends and
+the sum against the plates.
 
 No rule above rests on a check at run time. Indexes and sums that aren't proved to be in range are
 checked as the program runs, and a failure there would stop it.
