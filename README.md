@@ -96,53 +96,55 @@ This takes no noticeable time unless thousands get a slit. With 47,000 slits, it
 
 ## What's proved
 
-The proofs start from each object's place on the plate and the instrument's sizes, in whole microns.
-They stop at the finished plan, before it's turned into text and drawings. They're about runs that
-finish, and say nothing of how long one takes.
+The proofs start from each object's place on the plate and the instrument's sizes, in whole microns,
+and stop at the finished plan. Reading the lists, finding those places, and writing the plan out as
+sheets and printed lines are only tested. Nothing is proved about how long a run takes, or that it ends.
+
+Of each mask as it's planned, before any `--extend`:
 
 - No two stripes overlap or come closer than the gap, and no two holes overlap.
 - Each hole and its stripe are centered on their object, to half a micron, and have the given sizes.
 - Every hole is on the plate, clear of the margin. The detector sees each chosen target's whole
   stripe, and each star's hole.
 - Each required star has a hole of its own. A rotation is given up only if no mask there could keep
-  these rules, and the stars that it blames do have that fault.
-- None of the masks made at the other rotations has a higher total priority, and of rotations that
-  tie, the first that has a slit wins, or the first if none has.
-- Unless a rotation is marked as crowded, no mask there that keeps these rules has a higher total,
-  however it's chosen. So if none is marked, no mask at any rotation tried beats the chosen one.
-- The list that the rotation table is printed from has each rotation in order, with the total and
-  the number of slits of the mask that was made there.
-- The list that the target table is printed from has every target exactly once. A slit number leads
-  to that target's own hole, and the slits are numbered from the top down.
-- The reason for leaving something out is true: it does miss the usable plate or the detector, or it
-  does come within the gap of the stripe that's blamed, or it's done. So nothing that's waiting is
-  left out while there's room for it. A spare star never keeps a target out.
+  these rules, and the reason that's given is true.
+- None of the masks made at the other rotations has a higher total priority. Of rotations that tie,
+  the first that has a slit wins, or the first if none has.
+- Unless a rotation is marked as crowded, no mask there that keeps these rules has a higher total.
+  So if none is marked, no mask with the same center beats the chosen one at any rotation tried.
+- Each rotation is listed in order, with the total and the number of slits of the mask made there.
+- Every target is listed exactly once. A slit number leads to that target's own hole, and the slits
+  are numbered from the top down.
+- The reason for leaving something out is true: it misses the usable plate or the detector, it comes
+  within the gap of the stripe that's named, or earlier masks gave it all its visits. So nothing else
+  would fit on the chosen mask. A spare star never keeps a target out.
 
-Of a set, it's proved that:
+Of a set:
 
-- Each mask is the one that a single run would make with the same center, if the targets that are
-  done could have no slit. So all of the above holds for it, and the first is the single run's own.
+- Every mask has the same center, and is planned as a single one is, from the targets that are still
+  waiting. So all of the above holds for it.
 - No target gets more slits than its visits, or two on one mask.
 - There are no more masks than were asked for, and each after the first has a slit. There are fewer
-  only if no waiting target could get a slit at any rotation. The set is refused only if no rotation
+  only if no waiting target could get a slit at any rotation. Planning fails only if no rotation
   suits the required stars.
-- The list that the index is written from has every target once, in order, with all of its slits,
-  and each leads to that target's own hole. A target is called done just if it has all its visits.
-  Otherwise it needs another mask if it would get a slit as the only target, and fits at no rotation
-  if nobody could give it one.
+- The index has every target once, in order, with all of its slits, and each leads to that target's
+  own hole. A target is called done exactly when it has all its visits. Otherwise it needs another
+  mask if it would get a slit as the only target, and fits at no rotation if it wouldn't. That's about
+  this center and the rotations tried, so it may still fit with others.
 
-All of that is about the slits as they're planned. Of lengthening them, it's proved that:
+Of `--extend`:
 
 - The rotation, the totals, the holes' numbers and what became of each target and star stay the same.
   So do the stars' holes, and each slit's width and its galaxy's place.
 - No end moves inward, or outward by more than the amount, and each stripe is as tall as its slit.
-- Still no two stripes overlap or come closer than the gap, and no two holes overlap. Every hole is
-  still clear of the margin, and the detector still sees each target's whole stripe.
+- The stripes still keep the gap, no two holes overlap, every hole is clear of the margin, and the
+  detector sees each target's whole stripe. These rules are only about objects that have a hole. A
+  longer slit may take in a galaxy or a star that was left out.
 - An end gets less than the amount only if going further would break one of those rules. If there's
   room for the whole amount at every end, they all get it.
-- A stripe that's blamed for keeping something out still does.
+- A stripe that's named as keeping something out still does.
 
-Of the files, it's proved that none is changed until a mask has been made.
+No file is changed until a mask has been made.
 
 ## What's only tested
 
@@ -150,7 +152,8 @@ Of the files, it's proved that none is changed until a mask has been made.
 - How good a crowded rotation's total is. It's compared with taking the targets in order of priority,
   and on five fields with the best total.
 - Reading the lists and options, finding the default center, and projecting the sky onto the plate.
-- That a later mask is, slit for slit, the one that cutting the list by hand would give.
+- That a set's first mask is, slit for slit, the one that a run without `--masks` makes, and that a
+  later one is what cutting the list by hand would give.
 - How two slits share the room between them, and that the table's ends and the printed sum agree
   with the plates.
 - Writing the tables, the drawings, the index and the lines that are printed. That includes saying
