@@ -1,5 +1,66 @@
 # Reviews
 
+## 2027-01-07, of b30b4c1, a second look
+
+Two more bugs, both in fields of many thousands of targets. No lost list or panic was found. The
+code is the same as in the review below, so its three bugs are still open.
+
+### What was tried
+
+- 120 dense fields with only one to three priorities, each against a half, a quarter and an eighth
+  of its own list. 600 timed runs on grids, clumps, thin disks and even fields, with priorities that
+  tie, are all different or follow the position.
+- A catalog of a million rows (12 s, 590 MB), 20 masks from 200,000 rows (39 s), 1,000 other columns,
+  and 50,000 spare stars. None took minutes.
+- About 90 small lists: names that look like markup or formulas, ways of writing angles, priorities
+  and `required`, and headers as pandas, R and spreadsheets write them. A list that was accepted
+  was read rightly, apart from the heading below.
+- Options in other orders and forms, paths with `..`, a linked `--out`, and a list under a sheet's
+  name given as standard input. An interrupt, a kill and a limit on file size during a save.
+- The drawings of wide, tall and tiny plates and of dense fields, in a browser.
+
+### Bugs
+
+Both start from these lists, and `ARGS` is `none.csv --scale 2.9 --stripe 90 --center 180,0 --out mask`.
+
+    echo name,ra,dec > none.csv
+    field() { python3 -c "import random as r; r.seed(1); print('name,ra,dec,priority'); [print(f'G{i},{r.gauss(180,$2):.6f},{r.gauss(0,$2):.6f},{r.randint(1,3)}') for i in range($1)]"; }
+    field 50000 .03 > wide.csv; field 8000 .004 > tight.csv
+
+1. **A crowded mask can lose over 40% of its total when many priorities tie.**
+
+       slitmask wide.csv ARGS --rotations 0 --masks 2
+
+   Mask 1 should total at least 271, or near it, since mask 2 gets that with 91 slits from just the
+   targets that mask 1 left out. README.md says that a crowded field still gets "a good one", and
+   gives times for 50,000 targets. Mask 1 got 52 slits and 156, as does a run without `--masks`. It's
+   marked as crowded, but so is mask 2, and nothing tells a near miss from a plate with 39 too few
+   slits. The review below saw at most 3.6%, with ten priorities.
+
+   It also spoils the choice of rotation. Of this list's 36 default rotations, 22 total 143 to 184, and
+   the other 14 total 258 to 279. Trying them all doesn't always help: `slitmask tight.csv ARGS` got
+   11 slits and 32, where the list's first 4,000 targets alone got 13 slits and 38.
+
+2. **In a dense field, the preview doesn't show the stripes.**
+
+       slitmask wide.csv ARGS
+
+   `stripes.svg` should show the 94 stripes, each with "its slit in black" as its legend says. The dots
+   of the targets that were left out cover them. The middle of the detector is a solid pale patch, with
+   names on it but no stripe or slit to be seen. With the list's first 10,000 targets the middle is
+   already hard to read, and with 2,000 it's fine.
+
+### For the owner to decide
+
+- **A mask can have no alignment star, though the list has several.** With every `yes` in
+  example/stars.csv changed to `no`, the example's mask has none of its five stars, and the run exits
+  with 0. The first line does say "0 alignment stars", but such a plate can't be aligned. Should there
+  be a least number of stars?
+- **A heading that's nearly `visits` is ignored without warning.** With `visit`, or `visits` and a
+  no-break space, a target that's wanted twice gets one slit and is called done.
+- **A run that's killed while saving can leave a hidden file,** such as
+  `.stripes-2.svg.4db0fafd0a391906.saving~`. A later run without `--masks` didn't clear it.
+
 ## 2027-01-07, of 4ecfc77
 
 Three bugs, all of them runs that are wrongly refused. No wrong mask, lost list or panic was found.
