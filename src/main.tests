@@ -360,6 +360,25 @@ test "earlier sheets are cleared, whatever run made them, and nothing else is" w
   })
 }
 
+const two_in_a_column = "name,ra,dec,priority\nA,180,0,5\nB,180,0.010,4\n"
+const low_star = "S1,180.040,-0.040,yes\n"
+const own_index = "name,ra,dec,priority\nX,180,0,7\n"
+const index_in_the_way = "index.csv in --out isn't a sheet, and saving a set would replace it"
+
+test "an index.csv of the user's own refuses a set, and stays beside a single mask" with scenarios {
+  with_tool(() => {
+    write_file("mask/index.csv", own_index)
+    expect run_set(two_in_a_column, low_star, "{upright} --masks 2") == refused(index_in_the_way)
+    expect run_set(two_in_a_column, low_star, upright)
+      == printed(["Rotation 0°: 2 of 2 targets, total priority 9, 1 alignment star", none_higher])
+    expect saved("index.csv") == own_index
+
+    as_list = "mask/index.csv stars.csv --scale 3.6 --stripe 90 {upright}"
+    expect run_command("{as_list} --out other")
+      == printed(["Rotation 0°: 1 of 1 target, total priority 7, 1 alignment star", none_higher])
+  })
+}
+
 test "a list that has a sheet's name isn't cleared, and nor is anything else" with scenarios {
   name = each("index.csv", "table-1.txt", "plate-20.svg")
   (list, text) = each(("targets.csv", targets), ("stars.csv", stars))
