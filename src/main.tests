@@ -1,4 +1,5 @@
 // These tests run the real main on a simulated machine.
+import file_details
 import system { FakeDisk }
 import server/scenarios { CommandResult, check_concurrent, read_file, run_command, write_file }
 
@@ -521,4 +522,53 @@ test "a power cut brings back no cleared sheet beside a new one, and no index wi
 
   if is_saved { expect left == ["new", "new"] }
   if changes == 29 { expect is_saved }  // So every moment of the save has been tried.
+}
+
+const index_heading = "name,priority,visits,slits,status"
+
+// The ways in which something can have the name index.csv.
+type IndexKind = file | link_to_file | link_to_nothing | empty_folder | pipe
+
+fn put_index(kind: IndexKind, contents: [u8]) {
+  io.save("mask/linked", contents)
+  match kind {
+    :file => io.save("mask/index.csv", contents)
+    :link_to_file => file_details.make_symlink("linked", "mask/index.csv")
+    :link_to_nothing => file_details.make_symlink("nothing", "mask/index.csv")
+    :empty_folder => io.make_folders("mask/index.csv")
+    :pipe => file_details.make_pipe("mask/index.csv", 0o600)
+  }
+}
+
+// Each name in the folder, with a stat that differs once its file is replaced or changed.
+fn folder_listing() -> List<(Text, io.Stat)> {
+  io.list("mask").map(entry => ("{entry.name}", entry.stat))
+}
+
+test "a save takes away the earlier sheets and touches nothing else, or else changes nothing" (
+  kind: IndexKind,
+  ahead: u8?,
+  missing: u8?,
+  rest: List<u8>,
+  is_set: Bool,
+) with Fs, Disk, FileInfo, FileControl = FakeDisk.new() {
+  // This is often the heading or nearly so.
+  var contents = concat([index_heading, rest])
+  if missing is some(at) { _ = contents.remove(Int(at) % index_heading.size) }
+  if ahead is some(byte) { contents.insert(0, byte) }
+  is_sheet = kind is :file | :link_to_file and contents.starts_with(index_heading)
+
+  expect try_to_save("old", ["table.txt", "plate-2.svg"])
+  put_index(kind, contents)
+  before = folder_listing()
+  names: List<Text> = if is_set { ["table-1.txt", "index.csv"] } else { ["table.txt"] }
+  expect try_to_save("new", names) == (is_sheet or not is_set)
+  if is_set and not is_sheet {
+    expect folder_listing() == before
+    return
+  }
+
+  kept = before.filter(((name, _)) => name == "linked" or name == "index.csv" and not is_sheet)
+  expect folder_listing().filter(((name, _)) => not names.has(name)) == kept
+  expect names.all(name => io.read_text("mask/{name}") == "new")
 }
