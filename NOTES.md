@@ -24,7 +24,8 @@ Rules 1 to 6 hold for a single mask, and for every mask of a set, with or withou
 7. A mask's plate, preview and table all describe the same mask.
 8. No target gets more slits than its visits, or two on one mask, and the index agrees with the plates.
 9. A folder never holds sheets of two runs, even after a failure.
-10. Neither list is ever replaced or removed, and no file but a sheet is touched.
+10. Neither list is ever replaced or removed, and no file but a sheet is touched. An `index.csv` is a
+    sheet only if it begins with `name,priority,visits,slits,status`.
 11. `--extend` never changes which targets get a slit, and never makes a slit shorter.
 12. The table's ends and the printed sum agree with the slits on the plates.
 
@@ -67,6 +68,10 @@ Rules 1 to 6 hold for a single mask, and for every mask of a set, with or withou
   and without `--masks` that includes `visits`. The list of stars may be just a header.
 - A run that's refused leaves the folder's earlier sheets alone. One that fails while saving may
   leave some sheets missing, but then it leaves no index that names them.
+- The index's heading is matched byte for byte, whatever follows it. So an index that a spreadsheet
+  saved with a byte order mark is the user's own, and one with a column added at the end is still a
+  sheet. A folder, a pipe or a broken link isn't a sheet. If `index.csv` can't be read, the run exits
+  with 3 and changes nothing.
 - Places, and sizes that are given in arcseconds, are rounded to a micron. A size in millimeters or a
   rotation with more than three decimal places is refused. To keep the arithmetic in range, a length
   can be at most a kilometer, and a priority at most a billion.

@@ -69,8 +69,12 @@ Each mask takes about as long as a single one. With stripes of 90 mm, 20 masks t
 for 1,000 targets, and about a minute for 50,000.
 
 **Every run that saves first clears the folder of earlier sheets,** with or without `--masks`: the
-three plain ones, those numbered 1 to 20, and `index.csv`. It touches no other file. If one of those
-is a list that it was given, it exits with 2 and changes nothing.
+three plain ones, those numbered 1 to 20, and `index.csv`. It touches no other file. If a list that
+it was given has one of those names in that folder, it exits with 2 and changes nothing.
+
+The other sheets are known by name alone, but an `index.csv` is a sheet only if it begins with the
+heading above. Any other is left as it is: a single mask is saved beside it, and a run with `--masks`
+exits with 2 and changes nothing.
 
 ## Longer slits, for more sky
 

@@ -3,9 +3,11 @@ import csv
 import ./mask_set { MaskSet, Status }
 import ./report { hole_number, mask_number }
 
+// Every index begins with this, which tells it from a user's own file of that name.
+pub const heading = "name,priority,visits,slits,status"
+
 pub fn text(set: MaskSet) -> Text {
   var writer = csv.Writer.for_programs(',', line_ending: :lf)
-  writer.write_row(["name", "priority", "visits", "slits", "status"])
   for target in set.targets {
     entry = set.field.entries[target.source]
     slits = target.slits.map(slit => "{mask_number(slit.mask)}:{hole_number(slit.hole)}")
@@ -18,7 +20,7 @@ pub fn text(set: MaskSet) -> Text {
     ])
   }
 
-  writer.take_text()
+  "{heading}\n{writer.take_text()}"
 }
 
 table status_words(status: Status) -> Str {

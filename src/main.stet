@@ -2,6 +2,7 @@
 //
 // Reads the two lists, plans the masks and saves the sheets. No other module touches a file.
 import cli
+import file_details
 import io
 import system
 import ./catalog { BadList, Entry, most_masks }
@@ -64,15 +65,25 @@ fn read_field(given: Options) -> Field {
   }
 }
 
+// Whether something that isn't a sheet has the index's name. Even a broken link or a folder counts.
+fn has_other_index(folder: Path) -> Bool {
+  path: Path = "{folder}/{index_name}"
+  if file_details.metadata(path, follow: false) is none { return false }
+  if io.stat(path)?.kind != :file { return true }
+  start = io.open(path).read_exact(0, index.heading.size) else return true
+  start != index.heading.bytes
+}
+
 // The old sheets all go before any new one is written, and runs take turns. So whatever goes wrong,
 // nobody finds one run's plate beside another's table.
 fn save(sheets: [Sheet], folder: Path, targets: Path, stars: Path) {
-  claim before io.remove(_, _) { io.lock returned _ and not io.save called }
+  claim before has_other_index(_) { io.lock returned _ }
+  claim before io.remove(_, _) { has_other_index returned _ and not io.save called }
   claim before io.save(_, _, _) { io.sync returned _ }
 
   io.make_folders(folder)
   _lock = io.lock("{folder}/")
-  names = all_sheet_names()
+  var names = all_sheet_names()
   for name in names {
     path: Path = "{folder}/{name}"
     if io.is_same_file(path, targets) or io.is_same_file(path, stars) {
@@ -84,6 +95,16 @@ fn save(sheets: [Sheet], folder: Path, targets: Path, stars: Path) {
         }
       )
     }
+  }
+
+  if has_other_index(folder) {
+    if sheets.any(sheet => sheet.name == index_name) {
+      fail Failure.bad_input(
+        "{index_name} in --out isn't a sheet, and saving a set would replace it"
+      )
+    }
+
+    names.retain(name => name != index_name)
   }
 
   // The index is gone for good before any sheet that it names. The rest share one sync.

@@ -332,6 +332,7 @@ test "a run that's refused prints no sum, and a bad amount is refused" with scen
 }
 
 const sheet_names: List<Text> = ["table.txt", "stripes.svg", "plate.svg"]
+const index_heading = "name,priority,visits,slits,status"
 
 fn folder_contents() -> List<Text?> { sheet_names.map(name => read_file("mask/{name}")) }
 
@@ -355,6 +356,7 @@ test "earlier sheets are cleared, whatever run made them, and nothing else is" w
   ]
   with_tool(() => {
     for name in sheets + others { write_file("mask/{name}", "old") }
+    write_file("mask/index.csv", "{index_heading}\nold")
     expect run_command(usual).exit_code == 0
     expect sheets.all(name => read_file("mask/{name}") is none)
     expect others.all(name => saved(name) == "old")
@@ -377,6 +379,17 @@ test "an index.csv of the user's own refuses a set, and stays beside a single ma
     as_list = "mask/index.csv stars.csv --scale 3.6 --stripe 90 {upright}"
     expect run_command("{as_list} --out other")
       == printed(["Rotation 0°: 1 of 1 target, total priority 7, 1 alignment star", none_higher])
+  })
+}
+
+test "an index.csv that can't be read is left alone, and so are the earlier sheets" with scenarios {
+  with_tool(() => {
+    expect run_command(short_set).exit_code == 0
+    before = sheets_left()
+    scenarios.main_host().edit_disk(disk => { disk.denied = ["mask/index.csv"] })
+    expect run_command(usual).exit_code == 3
+    scenarios.main_host().edit_disk(disk => { disk.denied = [] })
+    expect sheets_left() == before
   })
 }
 
@@ -508,23 +521,22 @@ test "a power cut brings back no cleared sheet beside a new one, and no index wi
     with Fs, Disk, FileInfo, FileControl = FakeDisk.new() {
   old_names: List<Text> = ["plate-1.svg", "plate-2.svg", "plate-20.svg", "index.csv"]
   new_names: List<Text> = ["plate-1.svg", "index.csv"]
-  expect try_to_save("old", old_names)
+  (earlier, later) = ("{index_heading}\nold", "{index_heading}\nnew")
+  expect try_to_save(earlier, old_names)
   changes = each(0..30)
   Disk.power_loss_after = changes
-  is_saved = try_to_save("new", new_names)
+  is_saved = try_to_save(later, new_names)
   Disk.restart(each(0..12))
 
   left = old_names.filter_map(name => Fs.files.get("mask/{name}").map(it => it.utf8_lossy()))
-  expect left.all(text => text == "old") or left.all(text => text == "new")
+  expect left.all(text => text == earlier) or left.all(text => text == later)
   if Fs.files.has("mask/index.csv") {
-    expect left == ["old", "old", "old", "old"] or left == ["new", "new"]
+    expect left == [earlier, earlier, earlier, earlier] or left == [later, later]
   }
 
-  if is_saved { expect left == ["new", "new"] }
+  if is_saved { expect left == [later, later] }
   if changes == 29 { expect is_saved }  // So every moment of the save has been tried.
 }
-
-const index_heading = "name,priority,visits,slits,status"
 
 // The ways in which something can have the name index.csv.
 type IndexKind = file | link_to_file | link_to_nothing | empty_folder | pipe
