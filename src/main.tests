@@ -331,6 +331,34 @@ test "a run that's refused prints no sum, and a bad amount is refused" with scen
   })
 }
 
+const two_in_a_column = "name,ra,dec,priority\nA,180,0,5\nB,180,0.010,4\n"
+const low_star = "S1,180.040,-0.040,yes\n"
+const stray_quote = "a cell can't span lines, so look for a stray quote"
+
+fn with_ditto_marks(mark: Str) -> Text {
+  "name,ra,dec,priority,notes\nA,180,0,5,\"spiral, barred\"\n"
+    + "B,180,0.010,4,{mark}\nC,180,0.020,9,{mark}\nD,180,0.030,1,faint\n"
+}
+
+test "ditto marks refuse either list, unless they're quoted" with scenarios {
+  with_tool(() => {
+    expect run_set(with_ditto_marks(`"`), low_star, upright)
+      == refused("targets.csv: line 3: {stray_quote}")
+
+    write_file("targets.csv", two_in_a_column)
+    write_file(
+      "stars.csv",
+      "name,ra,dec,notes\nS1,180.040,-0.040,bright\nS2,179.960,-0.050,\"\nS3,180,-0.060,\"\n",
+    )
+    expect run_command("{usual} --stripe 90 {upright}")
+      == refused("stars.csv: line 3: {stray_quote}")
+    expect read_file("mask/table.txt") is none
+
+    expect run_set(with_ditto_marks(`""""`), low_star, upright)
+      == printed(["Rotation 0°: 4 of 4 targets, total priority 19, 1 alignment star", none_higher])
+  })
+}
+
 const sheet_names: List<Text> = ["table.txt", "stripes.svg", "plate.svg"]
 const index_heading = "name,priority,visits,slits,status"
 
@@ -363,8 +391,6 @@ test "earlier sheets are cleared, whatever run made them, and nothing else is" w
   })
 }
 
-const two_in_a_column = "name,ra,dec,priority\nA,180,0,5\nB,180,0.010,4\n"
-const low_star = "S1,180.040,-0.040,yes\n"
 const own_index = "name,ra,dec,priority\nX,180,0,7\n"
 const index_in_the_way = "index.csv in --out isn't a sheet, and saving a set would replace it"
 
