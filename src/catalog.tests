@@ -7,6 +7,11 @@ fn refusal(text: Str, reads_visits: Bool = false) -> Text {
   "accepted"
 }
 
+fn star_refusal(text: Str) -> Text {
+  _ = read_stars(text) catch bad { return bad.message }
+  "accepted"
+}
+
 test "columns are found by name, in a file as a spreadsheet saves it" {
   text = "\u{feff}Priority, Name ,z,RA,Dec\r\n7,\"Arp 2, east\",0.4, 03:30:00 ,-27.5\r\n,,,,\r\n"
   position = sky.Position { ra: 52.5, dec: -27.5 }
@@ -107,4 +112,51 @@ test "a damaged list is read or refused, and never panics" (position: u16, new_b
   index = Int(position) % input.size
   if new_byte is some(byte) { input[index] = byte } else { input.truncate(index) }
   expect not refusal(input.utf8_lossy()).is_empty()
+}
+
+// What a column of notes may hold. The first five are whole cells, and the rest leave a quote open.
+const notes: List<Text> = [
+  "",
+  "faint",
+  `"a, b"`,
+  `""`,
+  `"5"" wide"`,
+  `"`,
+  `"a`,
+  `"a, b`,
+  `"5"" wide`,
+  "\"a\rb\"",
+]
+
+type Note = Int where 0 <= it < 10
+type NotesColumn = first | middle | last
+
+test "each line gives one entry, or the first with an open quote refuses the list" (
+  heading: Note?,
+  drawn: List<Note>,
+  column: NotesColumn,
+  is_crlf: Bool,
+) {
+  all_notes = [heading else 1] + drawn + [0]
+  var text = ""
+  for at, note in all_notes {
+    (name, rest) = if at == 0 { ("name", "ra,dec,priority") } else { ("g{at}", "1,2,3") }
+    text.add(match column {
+      :first => "{notes[note]},{name},{rest}"
+      :middle => "{name},{notes[note]},{rest}"
+      :last => "{name},{rest},{notes[note]}"
+    })
+
+    text.add(if is_crlf { "\r\n" } else { "\n" })
+  }
+
+  if all_notes.find_where(note => note >= 5) is some(at) {
+    message = "line {at + 1}: a cell can't span lines, so look for a stray quote"
+    expect refusal(text) == message
+    expect star_refusal(text) == message
+  } else {
+    names = List.filled_by(all_notes.size - 1, at => "g{at + 1}")
+    expect read_targets(text).map(target => target.name) == names
+    expect read_stars(text).map(star => star.name) == names
+  }
 }
