@@ -20,6 +20,7 @@ Rules 1 to 6 hold for a single mask, and for every mask of a set, with or withou
    output says that the field was crowded, neither has any mask that could be made at one of them.
    In a set, this compares masks of the targets that are still waiting.
 5. Every target is listed exactly once, with its slit number or a true reason why it was left out.
+   That's every row of the list, or else the run is refused.
 6. The plate is drawn at full size, with each hole where its object's light falls.
 7. A mask's plate, preview and table all describe the same mask.
 8. No target gets more slits than its visits, or two on one mask, and the index agrees with the plates.
@@ -66,6 +67,8 @@ Rules 1 to 6 hold for a single mask, and for every mask of a set, with or withou
 - One bad row, a name that's used twice in a list, or a list with no targets refuses the whole run.
   So does a column that's read and is there twice. Other columns are ignored, whatever they're called,
   and without `--masks` that includes `visits`. The list of stars may be just a header.
+- A carriage return in a quoted cell counts as spanning lines. A quote that's left open is reported
+  before any other fault in its list.
 - A run that's refused leaves the folder's earlier sheets alone. One that fails while saving may
   leave some sheets missing, but then it leaves no index that names them.
 - The index's heading is matched byte for byte, whatever follows it. So an index that a spreadsheet

@@ -24,6 +24,11 @@ Both lists are CSV files with the columns `name`, `ra` and `dec`, in degrees or 
 `-27:48:00`. Targets also have a `priority`, a whole number, where **larger is better**.
 Stars may have `required`, and one that says `no` only gets a hole if there's room after the targets.
 
+**No cell may span lines,** in any column or in the heading, even in quotes. Such a list is refused,
+since a stray `"` would otherwise swallow the rows up to the next. To put one in a cell, quote the cell
+and double it, so that a ditto mark is `""""`. `#` doesn't start a comment: a row that begins with it
+is read like any other.
+
 Rotations are in degrees east of north, as in `--rotations 0,15,40` or `--rotations -90:90:5`. Give
 your own instrument's `--plate` and `--detector`, both in millimeters at the plate. `--help` lists
 these and the other options, with their defaults.

@@ -61,6 +61,10 @@ fn read_rows(
   columns: [Text],
   read_row: fn(csv.Reader) -> Entry fails BadList | csv.RecordError,
 ) -> List<Entry> {
+  if text.lines().find_where(leaves_a_quote_open) is some(at) {
+    fail bad_line(at + 1, "a cell can't span lines, so look for a stray quote")
+  }
+
   var entries = List<Entry>(), first_lines = Map<Text, Int>()
   {
     numbered = number_other_columns(text, columns)
@@ -91,6 +95,14 @@ fn read_rows(
   }
 
   entries
+}
+
+// CSV lets such a cell run on to the next quote, and swallow the rows between. A lone CR ends a
+// line in most editors, so it does here.
+fn leaves_a_quote_open(line: Str) -> Bool {
+  if not line.has('"') { return false }
+  _ = csv.rows(line.cut('\r').0, ',') catch broken { return broken.kind is :unclosed_quote }
+  false
 }
 
 fn column_name(heading: Str) -> Text { heading.trim().lower_ascii() }

@@ -1,6 +1,7 @@
 import random
 
 const header = "name,ra,dec,priority\n"
+const stray_quote = "a cell can't span lines, so look for a stray quote"
 
 fn refusal(text: Str, reads_visits: Bool = false) -> Text {
   _ = read_targets(text, reads_visits) catch bad { return bad.message }
@@ -45,6 +46,11 @@ test "other columns change nothing, whatever they're called" (seed: u32, names: 
   )
 
   targets = csv.rows("{header}a,1,2,3\nb,4,5,6\n", ',')
+  if others.any(name => name.has('\n') or name.has('\r')) {
+    expect refusal(with_columns(targets, others, seed)) == "line 1: {stray_quote}"
+    return
+  }
+
   expect read_targets(with_columns(targets, others + ["required", "required"], seed))
     == read_targets(with_columns(targets, [], seed))
 
@@ -91,9 +97,12 @@ test "a bad list is refused, with the line and the reason" {
   expect refusal(header) == "there are no targets"
   expect refusal("name,ra,priority\n") == "line 1: there's no column called dec"
   expect refusal("{header}a,1,2,3\n\na,4,5,6\n") == "line 4: a is already on line 2"
-  expect refusal("\nname,ra,dec,priority,\"mag\nAB\"\n ,1,2,3,4\n") == "line 4: the name is blank"
+  expect refusal("\nname,ra,dec,priority,\"mag\nAB\"\n ,1,2,3,4\n") == "line 2: {stray_quote}"
+  expect refusal("\nname,ra,dec,priority,\"mag AB\"\n\n ,1,2,3,4\n") == "line 4: the name is blank"
   expect refusal("{header} ,1,2,3\n") == "line 2: the name is blank"
-  expect refusal("{header}\"a\nb\",1,2,3\n") == "line 2: the name has a control character"
+  expect refusal("{header}\"a\nb\",1,2,3\n") == "line 2: {stray_quote}"
+  expect refusal("\u{feff}\"a\nb\",{header}") == "line 1: {stray_quote}"
+  expect refusal("{header}\"a\tb\",1,2,3\n") == "line 2: the name has a control character"
   expect refusal("{header}a,361,2,3\n") == "line 2: ra must be 0 to 360 degrees, or HH:MM:SS"
   expect refusal("{header}a,1,nan,3\n") == "line 2: dec must be -90 to 90 degrees, or DD:MM:SS"
   expect refusal("{header}a,1,2,-1\n") == "line 2: priority must be from 0 to 1,000,000,000"
@@ -151,7 +160,7 @@ test "each line gives one entry, or the first with an open quote refuses the lis
   }
 
   if all_notes.find_where(note => note >= 5) is some(at) {
-    message = "line {at + 1}: a cell can't span lines, so look for a stray quote"
+    message = "line {at + 1}: {stray_quote}"
     expect refusal(text) == message
     expect star_refusal(text) == message
   } else {
