@@ -1,0 +1,134 @@
+// Finds good sets of stripes that don't clash, in a field that's too dense to sweep.
+//
+// No two stripes fit side by side in a lane that's as wide as their spacing, so the best set in
+// such a lane takes one pass to find, however dense it is. But choosing lane by lane gets stuck, as
+// when a column down the middle leaves no room on either side. So the field is shaken, like a box
+// being packed: each pass pulls the stripes toward one side, and the pulls grow gentler.
+import random
+import ./geometry { Point }
+import ./sweep { Candidate, Spacing }
+
+// A pull is the share of its priority that a candidate loses by lying at the far edge of its lane.
+// These make up one round of shaking, which starts from an empty field.
+const pulls: [F64; 12] = [1.0, 0.93, 0.86, 0.79, 0.72, 0.65, 0.58, 0.51, 0.44, 0.37, 0.3, 0.0]
+
+type Side = left | right | bottom | top
+
+// Returns the set that each pass left. They're the same on every run.
+pub fn shake(candidates: [Candidate], spacing: Spacing, effort: Int) -> List<List<Candidate>> {
+  require candidates.size > 0
+
+  views = Side.all.map(side => View(candidates, spacing, side))
+  var rng = random.new(0), packings = List<List<Size>>()
+
+  // If the field is a single column or a single row, one of these is its best set.
+  for side in [Side.left, Side.bottom] { packings.push(views[Int(side)].repack([], 0, 0.0)) }
+
+  // Each side has a round that begins right against it. A smaller field has time for more rounds.
+  rounds = (effort / (2 * pulls.size * candidates.size)).clamp(views.size, 4 * views.size)
+  for round in 0..rounds {
+    var packing = List<Size>()
+    for pass, pull in pulls {
+      view = views[if pass == 0 { round % views.size } else { rng.below(views.size) }]
+      shift = if pass == 0 and round < views.size { 0 } else { rng.below(view.spacing.x) }
+      packing = view.repack(packing, shift, pull)
+      packings.push(packing)
+    }
+  }
+
+  packings.map(packing => packing.map(at => candidates[at]))
+}
+
+// The field as it looks when it's turned so that one side is on the left.
+type View {
+  candidates: List<Candidate>,  // from the bottom up, each with its position as its source
+  spacing: Spacing,
+  left: Int,  // the least x
+}
+
+fn View.new(candidates: [Candidate], spacing: Spacing, side: Side) -> View {
+  var turned = List.filled_by(candidates.size, at => {
+    Point { x, y } = candidates[at].center
+    center = match side {
+      :left => Point { x, y }
+      :right => Point { x: -x, y }
+      :bottom => Point { x: y, y: x }
+      :top => Point { x: -y, y: x }
+    }
+
+    Candidate { ..candidates[at], source: at, center }
+  })
+
+  turned.sort_by_int(candidate => candidate.center.y)
+  View {
+    left: turned.map(candidate => candidate.center.x).min() else panic("there's a candidate"),
+    candidates: turned,
+    spacing: if side is :left | :right { spacing } else { Spacing { x: spacing.y, y: spacing.x } },
+  }
+}
+
+// Goes across the field in lanes that begin `shift` to the left of it. Each lane is chosen afresh,
+// while the two beside it stay fixed. A packing is a list of positions.
+fn View.repack(self, packing: [Size], shift: Int, pull: F64) -> List<Size> {
+  var was_chosen = List.filled(@candidates.size, false)
+  for at in packing { was_chosen[at] = true }
+
+  width = @spacing.x
+  lanes = @candidates.group_by(one => (one.center.x - @left + shift) / width)
+  var repacked = List<Size>(), on_left = List<Candidate>()
+  for number in lanes.keys().sorted() {
+    var fixed = take on_left
+    if lanes.get(number + 1) is some(next) {
+      fixed.append(next.filter(one => was_chosen[one.source]))
+    }
+
+    fixed.sort_by_int(one => one.center.y)
+
+    edge = @left - shift + number * width
+    lane = lanes.get(number) else panic("that's one of the keys")
+    on_left = best_column(clear_of(lane, fixed, @spacing), @spacing.y, one => {
+      F64(one.priority) * (1.0 - pull * F64(one.center.x - edge) / F64(width))
+    })
+
+    for one in on_left { repacked.push(one.source) }
+  }
+
+  repacked
+}
+
+// Those in the lane that clash with nothing that's fixed. Both lists go from the bottom up.
+fn clear_of(lane: [Candidate], fixed: [Candidate], spacing: Spacing) -> List<Candidate> {
+  var clear = List<Candidate>(), low = 0, high = 0
+  for one in lane {
+    while high < fixed.size and fixed[high].center.y < one.center.y + spacing.y { high += 1 }
+    while low < high and fixed[low].center.y <= one.center.y - spacing.y { low += 1 }
+    if not fixed[low..high].any(other => spacing.clash(one, other)) { clear.push(one) }
+  }
+
+  clear
+}
+
+// The heaviest set in which any two are at least `pitch` apart in y. `lane` goes from the bottom
+// up.
+fn best_column(lane: [Candidate], pitch: Int, weight: fn(Candidate) -> F64) -> List<Candidate> {
+  // best[n] is the most that the first n can weigh. Just the first below[i] are clear of lane[i].
+  var best = List.filled(lane.size + 1, 0.0), below = List.filled(lane.size, 0), count = 0
+  for at, one in lane {
+    while lane[count].center.y <= one.center.y - pitch { count += 1 }
+    below[at] = count
+    with_it = best[count] + weight(one)
+    best[at + 1] = if with_it > best[at] { with_it } else { best[at] }
+  }
+
+  var column = List<Candidate>(), end = lane.size
+  while end > 0 {
+    if best[end] > best[end - 1] {
+      column.push(lane[end - 1])
+      end = below[end - 1]
+    } else {
+      end -= 1
+    }
+  }
+
+  column
+}
