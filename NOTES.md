@@ -36,7 +36,9 @@ Rules 1 to 6 hold for a single mask, and for every mask of a set, with or withou
 - The plate is drawn as the sky looks: at rotation 0, north is up and east is left.
 - The default sizes of the plate and the detector belong to no real instrument.
 - A star makes a stripe too, which nothing may overlap. But it may run off the detector.
-- In a crowded field, the rotations are compared by the best masks that were found.
+- In a crowded field, the rotations are compared by the best masks that were found. Each should
+  total at least 95% of what the list's first half, quarter or eighth gets alone, at the same center.
+  The same lists and options always give the same masks.
 - `--gap` and `--margin` have to be at least a micron, so 0 is refused.
 - Of rotations with the same total, the first that has a slit wins, or the first if none has. One
   that's listed twice is tried once, even as 0 and 360.

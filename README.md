@@ -42,6 +42,13 @@ thousands of targets, there may be too many selections to compare. It then makes
 that a better one may exist. With 36 rotations, 1,000 targets usually take under a second. A crowded
 field takes about 10 seconds, and one of 50,000 targets can take 30, or more if thousands get a slit.
 
+**How good is a crowded mask?** It was measured on 459 made-up crowded fields of 4,000 to 50,000
+targets, of several shapes, with priorities that tie or don't, and stripes of 4 to 90 mm. Each total
+was at least 99% of what the list's first half, quarter or eighth got alone. For 169 of the fields, a
+search 40 times as long found the best total. The mask matched it on 132, and had at least 97% of it on
+the rest. **That's no guarantee.** Another field may do worse, above all one with few slits, where a
+single slit is a large share of the total.
+
 ## A set of masks
 
     tmp/main example/targets.csv example/stars.csv --scale 2.9 --stripe 90 --out tmp/set --masks 4
@@ -159,7 +166,8 @@ No file is changed until a mask has been made.
 
 - That ordinary fields, and sparse ones with short stripes, aren't marked as crowded.
 - How good a crowded rotation's total is. It's compared with taking the targets in order of priority,
-  and on five fields with the best total.
+  and on five fields with the best total. `test/crowds.py` checks that 34 dense fields each get 95% of
+  what a first part of their list does. Given the argument 600, it measures the 459 above.
 - Reading the lists and options, finding the default center, and projecting the sky onto the plate.
 - That a set's first mask is, slit for slit, the one that a run without `--masks` makes, and that a
   later one is what cutting the list by hand would give.

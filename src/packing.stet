@@ -8,10 +8,6 @@ import random
 import ./geometry { Point }
 import ./sweep { Candidate, Spacing }
 
-// A pull is the share of its priority that a candidate loses by lying at the far edge of its lane.
-// These make up one round of shaking, which starts from an empty field.
-const pulls: [F64; 12] = [1.0, 0.93, 0.86, 0.79, 0.72, 0.65, 0.58, 0.51, 0.44, 0.37, 0.3, 0.0]
-
 type Side = left | right | bottom | top
 
 // Returns the set that each pass left. They're the same on every run.
@@ -24,19 +20,28 @@ pub fn shake(candidates: [Candidate], spacing: Spacing, effort: Int) -> List<Lis
   // If the field is a single column or a single row, one of these is its best set.
   for side in [Side.left, Side.bottom] { packings.push(views[Int(side)].repack([], 0, 0.0)) }
 
-  // Each side has a round that begins right against it. A smaller field has time for more rounds.
-  rounds = (effort / (2 * pulls.size * candidates.size)).clamp(views.size, 4 * views.size)
-  for round in 0..rounds {
+  // A round starts from an empty field, and each side has one that begins right against it. The
+  // fewer candidates there are, the more time there is for longer rounds, and then for more of
+  // them.
+  passes = effort / (2 * candidates.size)
+  length = (passes / views.size).clamp(4, 12)
+  for round in 0..(passes / length).clamp(views.size, 4 * views.size) {
     var packing = List<Size>()
-    for pass, pull in pulls {
+    for pass in 0..length {
       view = views[if pass == 0 { round % views.size } else { rng.below(views.size) }]
       shift = if pass == 0 and round < views.size { 0 } else { rng.below(view.spacing.x) }
-      packing = view.repack(packing, shift, pull)
+      packing = view.repack(packing, shift, pull_at(pass, length))
       packings.push(packing)
     }
   }
 
   packings.map(packing => packing.map(at => candidates[at]))
+}
+
+// The share of its priority that a candidate loses by lying at the far edge of its lane. It falls
+// from 1 to 0.3, and then a round's last pass goes by priority alone.
+fn pull_at(pass: Int, length: Int) -> F64 {
+  if pass == length - 1 { 0.0 } else { 1.0 - 0.7 * F64(pass) / F64(length - 2) }
 }
 
 // The field as it looks when it's turned so that one side is on the left.

@@ -2,6 +2,8 @@
 // too crowded for one sweep gets a good answer in place of the best.
 part proofs/search
 
+import ./geometry { Point }
+import ./packing
 import ./sweep { Candidate, Spacing, worth }
 
 // A count of steps gives every run the same answer, which a time limit wouldn't.
@@ -72,18 +74,40 @@ fn choose_in_group(candidates: [Candidate], spacing: Spacing, effort: Int) -> Ch
     return Choice { chosen, is_best: true }
   }
 
-  var lanes = Lanes {
-    candidates: candidates.sorted_by(candidate => candidate.center.x),
-    spacing,
-    chosen: Set.of(by_priority(candidates, spacing).map(candidate => candidate.source)),
-  }
+  sources = good_set(candidates, spacing, effort)
+  Choice { chosen: candidates.filter(candidate => sources.has(candidate.source)), is_best: false }
+}
 
-  // Narrow lanes are quick to sweep, and wide ones find more.
-  for stripes_across in 1..=2 {
-    while lanes.improve_all(stripes_across * spacing.x, effort) {}
-  }
+// Returns the sources of the best packing, once it's been improved with pieces of the others. Their
+// members are few enough to sweep, in upright lanes and then in level ones.
+fn good_set(candidates: [Candidate], spacing: Spacing, effort: Int) -> Set<Size> {
+  var packings = packing.shake(candidates, spacing, effort)
+  packings.push(by_priority(candidates, spacing))
+  var packed = Set<Size>()
+  for one in packings { packed.extend(sources_of(one)) }
 
-  Choice { chosen: candidates.filter(candidate => lanes.has(candidate)), is_best: false }
+  best = packings.max_by(total) else panic("one was just added")
+  shortlist = candidates.filter(candidate => packed.has(candidate.source))
+  upright = improved(Set.of(sources_of(best)), shortlist, spacing, effort)
+  improved(upright, shortlist.map(transposed), Spacing { x: spacing.y, y: spacing.x }, effort)
+}
+
+fn sources_of(candidates: [Candidate]) -> List<Size> { candidates.map(one => one.source) }
+
+fn transposed(candidate: Candidate) -> Candidate {
+  Candidate { ..candidate, center: Point { x: candidate.center.y, y: candidate.center.x } }
+}
+
+// There may be many lanes, so each gets a tenth of the effort.
+fn improved(
+  take chosen: Set<Size>,
+  candidates: [Candidate],
+  spacing: Spacing,
+  effort: Int,
+) -> Set<Size> {
+  var lanes = Lanes { candidates: candidates.sorted_by(one => one.center.x), spacing, chosen }
+  while lanes.improve_all(2 * spacing.x, effort / 10) {}
+  lanes.chosen
 }
 
 fn by_priority(candidates: [Candidate], spacing: Spacing) -> List<Candidate> {
