@@ -52,6 +52,19 @@ test "a field at 0h on the equator is written as 0, and not as 360 or -0" with s
   })
 }
 
+test "in a dense field, the stripes are drawn over the dots of those left out" with scenarios {
+  with_tool(() => {
+    // They're half a millimeter apart, so their dots make a solid patch.
+    patch = List.filled_by(400, at => {
+      "g{at},{(10.0 + F64(at % 20) / 2000.0).to_fixed(4)},{(F64(at / 20) / 2000.0).to_fixed(4)},1\n"
+    })
+
+    write_file("targets.csv", "name,ra,dec,priority\n{patch.join("")}")
+    expect run_command("{usual} --rotations 0").stdout.starts_with("Rotation 0°: 4 of 400")
+    expect saved("stripes.svg").cut_text(`id="target-stripes"`).0.count("<circle") == 396
+  })
+}
+
 test "each option reaches the instrument" with scenarios {
   with_tool(() => {
     sizes = "--plate 200x180 --margin 2 --detector 300x170 --slit-length 18 --slit-width 1.8"
