@@ -110,12 +110,13 @@ def microns(text):
     return round(float(text) * 1000)
 
 
+def rect_of(element):
+    x, y, w, h = (microns(element.get(key)) for key in ("x", "y", "width", "height"))
+    return (x, x + w, -y - h, -y)
+
+
 def rects(svg, group):
-    found = []
-    for rect in svg.find(f".//*[@id='{group}']"):
-        x, y, w, h = (microns(rect.get(key)) for key in ("x", "y", "width", "height"))
-        found.append((x, x + w, -y - h, -y))
-    return found
+    return [rect_of(it) for it in svg.find(f".//*[@id='{group}']")]
 
 
 def overlap(a, b):
@@ -213,6 +214,39 @@ def check_dots(path, cut, entries, setup, rotation):
     assert [(microns(it.get("cx")), -microns(it.get("cy"))) for it in dots] == [
         (x, y) for x, y in places if left <= x <= right and bottom <= y <= top
     ]
+
+
+def check_nothing_is_hidden(path, cut, setup):
+    """Whatever the dots are painted over is still plain to see, and so is what's painted on them."""
+    svg = xml.parse(path).getroot()
+    order = list(svg.iter())
+    dots = svg.find(".//*[@id='left-out']")
+    earlier = order[: order.index(dots)]
+    assert not any(it.tag == SVG + "text" for it in earlier)
+
+    def rects_among(elements):
+        return {rect_of(it) for it in elements if it.tag == SVG + "rect"}
+
+    beneath = rects_among(earlier) - rects_among(order[len(earlier) :])
+    if any(hole.stripe not in beneath for hole in cut.values()):
+        # A pale stripe wouldn't stand out from a pale patch.
+        assert float(dots.get("opacity", 1)) <= 0.3
+    if not len(dots):
+        return
+
+    radius = microns(dots[0].get("r")) + microns(dots[0].get("stroke-width")) / 2
+    centers = [(microns(it.get("cx")), -microns(it.get("cy"))) for it in dots]
+    detector = around((0, 0), *setup.detector)
+    for name, hole in cut.items():
+        for left, right, bottom, top in beneath & {hole.stripe, hole.opening}:
+            left, right = max(left, detector[0]), min(right, detector[1])
+            level = [it for it in centers if bottom - radius < it[1] < top + radius]
+            points = [
+                (left + (right - left) * (at * 0.618034 % 1), bottom + (top - bottom) * at / 200)
+                for at in range(200)
+            ]
+            hidden = sum(any(math.dist(it, dot) < radius for dot in level) for it in points)
+            assert hidden <= 100, f"{hidden // 2}% of the stripe or the hole of {name} is hidden"
 
 
 def check_compass(path, setup, rotation):
@@ -438,6 +472,7 @@ def check_mask(table, entries, setup, number=None, done={}):
     cut = check_ends(planned, ends, setup)
     check_drawings(cut, entries, setup, suffix)
     check_dots(f"mask/stripes{suffix}.svg", cut, entries, setup, rotation)
+    check_nothing_is_hidden(f"mask/stripes{suffix}.svg", cut, setup)
     for path in f"mask/plate{suffix}.svg", f"mask/stripes{suffix}.svg":
         check_compass(path, setup, rotation)
 
@@ -593,6 +628,22 @@ def sparse_field(seed, count, stripe):
     return {f"g{i}": scattered() for i in range(count)}, setup
 
 
+def knotted_field(seed):
+    """A few knots of targets, each about as small as a slit. Some have a star at their heart."""
+    rng = random.Random(seed)
+    stripe = rng.choice((1_500, 5_000, 90_000))
+    setup = Setup(stripe=stripe, center=(10, 0), rotations=(0,), options="--rotations 0")
+    entries = {}
+    for knot in range(4):
+        east, north = rng.uniform(-0.04, 0.04), 0.02 * knot - 0.03
+        if rng.random() < 0.3:
+            entries[f"s{knot}"] = near(setup.center, east, north, "yes")
+        for i in range(rng.randint(1, 2 + seed)):
+            offsets = east + rng.gauss(0, 0.0003), north + rng.gauss(0, 0.0006)
+            entries[f"g{knot}.{i}"] = near(setup.center, *offsets, rng.randint(1, 10))
+    return entries, setup
+
+
 def tiny_field(seed):
     """An instrument that's a few microns across, so that many things just fit, or just don't."""
     rng = random.Random(seed)
@@ -640,6 +691,9 @@ headline = run(*sparse_field(0, 600, 3_000)).stdout
 assert re.match("Rotation 0°: .* total priority 2360,", headline), headline
 for seed, (count, stripe) in enumerate(itertools.product((500, 750, 1_000), (1_500, 3_000, 5_000))):
     check(*sparse_field(seed, count, stripe))
+
+for seed in range(30):
+    check(*knotted_field(seed))
 
 # Between them, the tiny fields have to show every kind of row.
 seen = "".join(check(*tiny_field(seed)) for seed in range(200))
