@@ -57,6 +57,9 @@ Rules 1 to 6 hold for a single mask, and for every mask of a set, with or withou
 - On the drawings, each number is beside its hole, toward the middle. Where it would cover another
   hole or number, or leave its stripe in the preview, it loses its name and then shrinks. A set's
   heading shrinks too, if it's long.
+- The preview's dots go behind the stripes once they might cover half of any stretch of one, about a
+  twentieth of the picture's width long. Otherwise they're on top, and only a hole that they might
+  half cover is drawn over them.
 - A target of priority 0 adds nothing to the total, but gets a slit if there's room.
 - A single mask, or the first of a set, is saved even if no target fits, and its table says why. A
   set ends early when no waiting target can get a slit at any rotation.

@@ -4,7 +4,8 @@
 tries a list of rotations, keeps the one with the highest total priority, and saves three sheets:
 
 - `plate.svg`: the plate at full size. The group `cut` has only the outline and the holes.
-- `stripes.svg`: a preview of the stripes on the detector.
+- `stripes.svg`: a preview of the stripes on the detector, with a dot for each target that was left
+  out. If the dots would hide part of a stripe, they're all dimmed and drawn behind the stripes.
 - `table.txt`: each target and star, with its number or the reason it was left out, and each
   rotation's total.
 
@@ -182,10 +183,10 @@ No file is changed until a mask has been made.
 `test/sheets.py` runs the built program on clusters of up to 10,000 targets, on sparse fields, and on
 200 tiny instruments of odd and even sizes. It works out every place, hole and reason by itself, and
 the best total at each rotation that isn't crowded, and compares the saved files with those. It also
-checks the compasses, and that no number on a drawing covers another or is hidden. It does the same
-for each mask of about 100 sets, and checks their indexes and last lines. It runs about 100
-fields with and without `--extend`, compares their tables and indexes, and checks each slit's ends and
-the sum against the plates.
+checks the compasses, that no number on a drawing covers another or is hidden, and that the dots never
+hide more than half of a stripe or a hole. It does the same for each mask of about 100 sets, and
+checks their indexes and last lines. It runs about 100 fields with and without `--extend`, compares
+their tables and indexes, and checks each slit's ends and the sum against the plates.
 
 No rule above rests on a check at run time. Indexes and sums that aren't proved to be in range are
 checked as the program runs, and a failure there would stop it.

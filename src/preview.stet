@@ -2,6 +2,7 @@
 // left out.
 import markup
 import ./drawing { Area, box, label }
+import ./geometry { Point, Rect }
 import ./instrument { Hole }
 import ./plan { Field, Plan }
 import ./report { dimensions, mm }
@@ -11,6 +12,9 @@ const paper = "#0d1321"
 const ink = "#dfe6f2"
 const faint = "#8291ad"
 const star_color = "#e9e2cf"
+
+// The opacity of the dots in a dense field. It's their group's, so it doesn't add up as they pile.
+const dimmed = "0.25"
 
 const spectrum: Html = """
   <linearGradient id="spectrum">
@@ -50,27 +54,42 @@ pub fn draw(field: Field, made: Plan, number: Int? = none) -> Text {
   detector = drawing.rect(field.instrument.detector_rect())
   slits = made.mask.holes.filter(hole => hole.role is :target(_))
   stars = made.mask.holes.filter(hole => hole.role is not :target(_))
+
+  // The dots go on top, unless they'd bury part of a stripe. A hole that they bury is drawn again.
+  dots = left_out(field, made, layout)
+  is_dense = made.mask.holes.any(hole => dots.bury_part_of(hole.stripe, layout))
+  (beneath, on_top): (Html, Html) = if is_dense {
+    ("<g id=\"left-out\" opacity=\"{dimmed}\">\n{dots.draw()}</g>\n", "")
+  } else {
+    buried = made.mask.holes.filter(hole => dots.bury(hole.opening))
+    again: Html = if buried.is_empty() { "" } else { openings(buried) }
+    ("", "<g id=\"left-out\">\n{dots.draw()}</g>{again}")
+  }
+
   body: Html = """
     <defs>{spectrum}<clipPath id="on-detector">{detector}</clipPath></defs>
     <g fill="{paper}">{drawing.background(page)}</g>
     <g id="detector" fill="black" stroke="{faint}" stroke-width="{mm(unit / 5)}">{detector}</g>
-    <g fill="none" stroke="{faint}" stroke-width="{mm(unit / 6)}" stroke-dasharray="{mm(unit)}">
+    {beneath}<g fill="none" stroke="{faint}" stroke-width="{mm(unit / 6)}" stroke-dasharray="{mm(unit)}">
     {drawing.rect(field.instrument.plate_rect())}</g>
     <g id="target-stripes" fill="url(#spectrum)">
     {stripes(slits)}</g>
     <g id="star-stripes" fill="{star_color}" clip-path="url(#on-detector)">
     {stripes(stars)}</g>
-    <g fill="black">{made.mask.holes.map(hole => drawing.rect(hole.opening))}</g>
-    <g id="left-out">
-    {left_out(field, made, layout)}</g>
+    {openings(made.mask.holes)}
+    {on_top}
     <g fill="black">{names(field, made, unit)}</g>
     {heading(field, made, number, layout)}
-    {legend(layout)}
+    {legend(layout, is_dense)}
     """
   drawing.document(page, "1296", "{page.height() * 6 / unit}", "Stripes on the detector", body)
 }
 
 fn stripes(holes: [Hole]) -> List<Html> { holes.map(hole => drawing.rect(hole.stripe)) }
+
+fn openings(holes: [Hole]) -> Html {
+  "<g fill=\"black\">{holes.map(hole => drawing.rect(hole.opening))}</g>"
+}
 
 // These are black, so they only show on a stripe.
 fn names(field: Field, made: Plan, unit: Int) -> Html {
@@ -81,20 +100,59 @@ fn names(field: Field, made: Plan, unit: Int) -> Html {
   }))
 }
 
-fn left_out(field: Field, made: Plan, layout: Layout) -> List<Html> {
+// The marks of the targets that were left out. `rising` has the same places, from the bottom up.
+type Dots { places: List<Point>, rising: List<Point>, radius: Int }
+
+fn left_out(field: Field, made: Plan, layout: Layout) -> Dots {
   view = layout.view
-  radius = min(layout.unit / 2, field.instrument.slit.height / 5)
-  var marks = List<Html>()
+  var places = List<Point>()
   for index, source in field.sources(made.rotation) {
     if source.role is not :target(_) or source.is_done { continue }
     if made.mask.outcomes[index] is :cut(_) { continue }
     place = source.place else continue
     if view.left <= place.x <= view.right and view.bottom <= place.y <= view.top {
-      marks.push(dot(place.x, place.y, radius))
+      places.push(place)
     }
   }
 
-  marks
+  radius = min(layout.unit / 2, field.instrument.slit.height / 5)
+  Dots { rising: places.sorted_by(place => place.y), places, radius }
+}
+
+fn Dots.draw(self) -> List<Html> { @places.map(place => dot(place.x, place.y, @radius)) }
+
+// Whether the dots might cover more than half of it. Each counts as the square around its outline.
+fn Dots.bury(self, area: Rect) -> Bool {
+  reach = @radius + @radius.ceil_div(6)
+  start = @rising.partition_point(place => place.y + reach <= area.bottom)
+  var room = (area.right - area.left) * (area.top - area.bottom) / 2
+  for place in @rising[start..] {
+    height = min(place.y + reach, area.top) - max(place.y - reach, area.bottom)
+    if height <= 0 { break }
+    width = min(place.x + reach, area.right) - max(place.x - reach, area.left)
+    if width > 0 { room -= width * height }
+    if room < 0 { return true }
+  }
+
+  false
+}
+
+// A small knot of dots can hide a number or a stripe's end, so each stretch is judged by itself.
+fn Dots.bury_part_of(self, stripe: Rect, layout: Layout) -> Bool {
+  left = max(stripe.left, layout.view.left)
+  length = min(stripe.right, layout.view.right) - left
+  count = length.ceil_div(10 * layout.unit)
+  for at in 0..count {
+    stretch = Rect {
+      ..stripe,
+      left: left + length * at / count,
+      right: left + length * (at + 1) / count,
+    }
+
+    if @bury(stretch) { return true }
+  }
+
+  false
 }
 
 fn dot(x: Int, y: Int, radius: Int) -> Html {
@@ -117,9 +175,10 @@ fn heading(field: Field, made: Plan, number: Int?, layout: Layout) -> Html {
     """
 }
 
-fn legend(layout: Layout) -> Html {
+fn legend(layout: Layout, is_dense: Bool) -> Html {
   unit = layout.unit
   y = layout.view.bottom - 7 * unit
+  where_shown = if is_dense { ", dimmed behind the stripes" } else { "" }
   """
     <g fill="url(#spectrum)">{box(-100 * unit, y + unit, 14 * unit, 2 * unit)}</g>
     <g fill="{star_color}">{box(-40 * unit, y + unit, 14 * unit, 2 * unit)}</g>
@@ -127,7 +186,7 @@ fn legend(layout: Layout) -> Html {
     <g fill="{faint}">
     {label(-84 * unit, y, 3 * unit, "target, with its slit in black")}
     {label(-24 * unit, y, 3 * unit, "alignment star")}
-    {label(23 * unit, y, 3 * unit, "target that was left out")}
+    {label(23 * unit, y, 3 * unit, "target that was left out{where_shown}")}
     </g>
     """
 }

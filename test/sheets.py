@@ -695,6 +695,16 @@ for seed, (count, stripe) in enumerate(itertools.product((500, 750, 1_000), (1_5
 for seed in range(30):
     check(*knotted_field(seed))
 
+# In README.md's example, the dots are bright, and only the lettering and the legend come after them.
+example = os.path.join(os.path.dirname(os.path.abspath(__file__)), "..", "example")
+lists = f"{example}/targets.csv", f"{example}/stars.csv"
+options = "--scale 2.9 --stripe 90 --out mask".split()
+subprocess.run([os.environ["PROGRAM"], *lists, *options], check=True, capture_output=True)
+layers = list(xml.parse("mask/stripes.svg").getroot())
+at = [it.attrib for it in layers].index({"id": "left-out"})
+assert {"target-stripes", "star-stripes"} <= {it.get("id") for it in layers[:at]}
+assert layers[at + 1][0].get("font-family") == "monospace"
+
 # Between them, the tiny fields have to show every kind of row.
 seen = "".join(check(*tiny_field(seed)) for seed in range(200))
 for kind in (
