@@ -377,6 +377,18 @@ const index_heading = "name,priority,visits,slits,status"
 
 fn folder_contents() -> List<Text?> { sheet_names.map(name => read_file("mask/{name}")) }
 
+test "--out mask/. saves a set, and saves it again" with scenarios {
+  with_tool(() => {
+    for _ in 0..2 {
+      expect run_set(two_in_a_column, low_star, "{upright} --out mask/. --masks 2") == printed([
+        "Mask 1, rotation 0°: 2 of 2 targets, total priority 9, 1 alignment star",
+        "Masks: 1. Done: 2. Need another mask: 0. Fit at no rotation: 0.",
+      ])
+      expect saved("index.csv").starts_with(index_heading)
+    }
+  })
+}
+
 test "neither list is ever overwritten, and the other sheets stay too" with scenarios {
   name = sheet_names[each(0..3)]
   (list, text) = each(("targets.csv", targets), ("stars.csv", stars))
