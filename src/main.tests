@@ -389,6 +389,23 @@ test "--out mask/. saves a set, and saves it again" with scenarios {
   })
 }
 
+test "however the folder is spelled, a run saves the same sheets and spares its lists"
+    with scenarios {
+  start = each("", "./", "/here/", "mask/../")
+  end = each("/", "//", "/.", "//.", "/./", "/./.", "/../mask/.")
+  with_tool(() => {
+    spelled = "{usual} --rotations 90 --out {start}mask{end}"
+    plain = run_command("{usual} --rotations 90")
+    sheets = sheets_left()
+    expect run_command(short_set).exit_code == 0
+    expect run_command(spelled) == plain and sheets_left() == sheets
+
+    write_file("mask/table.txt", targets)
+    expect run_command(spelled.replace("targets.csv", "mask/table.txt"))
+      == refused("saving table.txt in --out would replace one of the lists")
+  })
+}
+
 test "neither list is ever overwritten, and the other sheets stay too" with scenarios {
   name = sheet_names[each(0..3)]
   (list, text) = each(("targets.csv", targets), ("stars.csv", stars))
