@@ -65,6 +65,13 @@ fn read_field(given: Options) -> Field {
   }
 }
 
+// Nothing can be joined to a Path that ends in /., so such an argument gets a slash first.
+fn folder_path(out: cli.File) -> Path {
+  if not out.text().ends_with("/.") { return out.path() }
+  with_slash: system.Setting = "{out.setting()}/"
+  "{with_slash}"
+}
+
 // Whether something that isn't a sheet has the index's name. Even a broken link or a folder counts.
 fn has_other_index(folder: Path) -> Bool {
   path: Path = "{folder}/{index_name}"
@@ -148,7 +155,7 @@ fn run(given: Options) {
     fail Failure.no_mask(report.rotation_table(field, refusal.trials, none))
   }
 
-  save(sheets, given.out.path(), given.targets.path(), given.stars.path()) catch io.Error(e) {
+  save(sheets, folder_path(given.out), given.targets.path(), given.stars.path()) catch io.Error(e) {
     fail Failure.not_saved("the sheets weren't all saved: {e.unquoted()}")
   }
 

@@ -27,6 +27,9 @@ expect_text out '2 of 2 targets, total priority 3'
 expect_text new/mask/table.txt 'Left out because'
 expect_exit 0 "$PROGRAM" "$@" --out .
 
+expect_exit 0 "$PROGRAM" "$@" --out dotted/mask/.
+diff -r new/mask dotted/mask
+
 expect_exit 1 "$PROGRAM" "$@" --out elsewhere --center 20,0
 expect_text err 'required star guide: off the usable plate'
 test ! -e elsewhere
