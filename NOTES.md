@@ -2,12 +2,7 @@
 
 ## Open questions about the spec
 
-- **What should `--extend` do where there's no room?** Its ticket adds the amount to each end of each
-  slit. But slits are planned as little as a gap apart, so on most real masks that would overlap
-  stripes or leave the detector, against rules 1 and 3. For now those rules win: just the ends that
-  lack room stop short, and `--gap` and `--margin` are kept too. So a galaxy may be off the middle of
-  its slit, and the sum may be less than was asked for. Would you rather keep each slit centered, at
-  the cost of some sky, or have such a run refused?
+None.
 
 ## Rules that must always hold
 

@@ -38,6 +38,10 @@ It exits with 1 if no rotation suits the required stars, with 2 for a bad option
 if it couldn't save. If the sheets were saved but its lines couldn't be printed, it exits with
 101, or with 141 for a closed pipe.
 
+It doesn't follow a link that leads out of the `--out` folder, though the folder itself may be a link.
+If a list is reached through such a link, it exits with 2. If such a link has a sheet's name, even
+`index.csv`, it exits with 3. Either way it says that access is denied, and changes nothing.
+
 When hundreds of targets compete with their neighbors across many short stripes, or there are many
 thousands of targets, there may be too many selections to compare. It then makes a good one, and says
 that a better one may exist. With 36 rotations, 1,000 targets usually take under a second. A crowded
@@ -170,6 +174,7 @@ No file is changed until a mask has been made.
   and on five fields with the best total. `test/crowds.py` checks that 34 dense fields each get 95% of
   what a first part of their list does. Given the argument 600, it measures the 459 above.
 - Reading the lists and options, finding the default center, and projecting the sky onto the plate.
+  That includes making one target of each row, or else refusing the list.
 - That a set's first mask is, slit for slit, the one that a run without `--masks` makes, and that a
   later one is what cutting the list by hand would give.
 - How two slits share the room between them, and that the table's ends and the printed sum agree
@@ -178,7 +183,8 @@ No file is changed until a mask has been made.
   "No mask ... has a higher total" only when no rotation is marked as crowded, and "(crowded)" only
   when one is.
 - That a failing disk, a power cut or a second run never leaves sheets of two runs in one folder, or
-  an index without its sheets, and that neither list nor any other file is replaced or removed.
+  an index without its sheets, and that neither list nor any other file is replaced or removed. That
+  includes telling an earlier index from an `index.csv` of your own.
 
 `test/sheets.py` runs the built program on clusters of up to 10,000 targets, on sparse fields, and on
 200 tiny instruments of odd and even sizes. It works out every place, hole and reason by itself, and

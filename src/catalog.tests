@@ -85,6 +85,8 @@ test "bad visits are refused, but only if they're read" {
   expect read_targets(text) == read_targets("{header}a,1,2,3\n")
 }
 
+expect read_targets("{header}#B,1,2,3\n")[0].name == "#B"
+
 test "a star is required unless it says no" {
   stars = read_stars("name,ra,dec,required\na,1,2,yes\nb,1,2,no\nc,1,2,\n")
   expect stars.map(star => star.role) == [:required_star, :spare_star, :required_star]

@@ -37,6 +37,18 @@ test ! -e elsewhere
 expect_exit 3 "$PROGRAM" "$@" --out stars.csv
 expect_text err "the sheets weren't all saved"
 
+# A link that leads out of the folder isn't followed, whether it's a list or has a sheet's name.
+mkdir linked
+ln -s ../targets.csv linked/targets.csv
+expect_exit 2 "$PROGRAM" linked/targets.csv stars.csv --scale 3.6 --stripe 100 --out linked
+for name in plate-9.svg index.csv; do
+  ln -s ../stars.csv "linked/$name"
+  expect_exit 3 "$PROGRAM" "$@" --out linked
+  expect_text err 'access is denied'
+  rm "linked/$name"
+done
+test "$(ls linked)" = targets.csv
+
 expect_exit 0 "$PROGRAM" --help
 expect_text out usage
 expect_text out '--extend ARCSEC'
