@@ -344,6 +344,72 @@ test "a run that's refused prints no sum, and a bad amount is refused" with scen
   })
 }
 
+const three_in_a_row = "name,ra,dec,priority\nA,180.020,0,1\nB,180,0,2\nC,179.980,0,4\n"
+
+// Runs a single mask with no stars, and expects these lines and the three plain sheets.
+fn expect_mask(target_list: Str, options: Str, headline: Str, tried: Str = "1 rotation") {
+  write_file("targets.csv", target_list)
+  write_file("stars.csv", "name,ra,dec\n")
+  expect run_command("{usual} --stripe 90 {options}") == printed([
+    "{headline}, 0 alignment stars",
+    "No mask at the {tried} tried has a higher total.",
+  ])
+  expect sheets_left().map(sheet => sheet.0) == sheet_names
+}
+
+test "columns may come in any order, and places in hours and minutes" with scenarios {
+  with_tool(() => {
+    list = "Priority,Dec,RA,Name\n5,+00:00:36,12:00:00,A\n4,-00:00:36,12:00:00,B\n"
+    options = "--center 12:00:00,00:00:00 --rotations 0"
+    expect_mask(list, options, "Rotation 0°: 2 of 2 targets, total priority 9")
+  })
+}
+
+test "36 rotations are tried, or else each of those listed once" with scenarios {
+  with_tool(() => {
+    all_fit = "3 of 3 targets, total priority 7"
+    expect_mask(three_in_a_row, "", "Rotation 10°: {all_fit}", "36 rotations")
+    listed = "--center 180,0 --rotations -90:90:45,270,360"
+    expect_mask(three_in_a_row, listed, "Rotation -90°: {all_fit}", "5 rotations")
+  })
+}
+
+test "stripes may be exactly the gap apart, and no closer" with scenarios {
+  with_tool(() => {
+    list = "name,ra,dec,priority\nA,180,0.0015,3\nB,180,0,5\nC,180,-0.0015,3\n"
+    options = "{upright} --slit-length 7.2"
+    expect_mask(list, "{options} --gap 1", "Rotation 0°: 2 of 3 targets, total priority 6")
+    expect_mask(list, "{options} --gap 1.001", "Rotation 0°: 1 of 3 targets, total priority 5")
+  })
+}
+
+test "the margin and the detector's edge keep targets out" with scenarios {
+  with_tool(() => {
+    list = "name,ra,dec,priority\nA,180,0,1\nB,180.015,0.010,2\nC,179.984,-0.010,4\n"
+      + "D,180,0.039,8\nE,180,-0.038,16\n"
+    options = "{upright} --plate 100x100 --margin 10 --detector 120x200"
+    expect_mask(list, options, "Rotation 0°: 3 of 5 targets, total priority 19")
+  })
+}
+
+test "stars are required by default, so two that clash refuse the run" with scenarios {
+  with_tool(() => {
+    write_file("targets.csv", three_in_a_row)
+    write_file("stars.csv", "name,ra,dec\nS1,180.040,0.040\nS2,179.970,0.040\n")
+    result = run_command("{usual} --stripe 90 {upright}")
+    expect result.exit_code == 1 and result.stdout.is_empty()
+    expect result.stderr.contains("S1 and S2") and sheets_left().is_empty()
+  })
+}
+
+test "a name that's used twice refuses the run, even if it begins with #" with scenarios {
+  with_tool(() => {
+    list = "name,ra,dec,priority\n#A,180,0,5\nB,180,0.010,4\n#A,180,0.020,1\n"
+    expect run_set(list, "", upright) == refused("targets.csv: line 4: #A is already on line 2")
+    expect sheets_left().is_empty()
+  })
+}
+
 const two_in_a_column = "name,ra,dec,priority\nA,180,0,5\nB,180,0.010,4\n"
 const low_star = "S1,180.040,-0.040,yes\n"
 const stray_quote = "a cell can't span lines, so look for a stray quote"
