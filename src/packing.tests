@@ -1,25 +1,17 @@
 import ./geometry
+import ./samples { scattered }
 
 type Reach = Int where 1 <= it <= 12
-
-fn scattered(seed: u32, width: Int, height: Int) -> List<Candidate> {
-  var rng = random.new(seed)
-  List.filled_by(1 + rng.below(30), at => Candidate {
-    source: 100 - at,
-    center: Point { x: rng.below(width) - 5, y: rng.below(height) - 5 },
-    priority: rng.below(10),
-  })
-}
-
-fn total(chosen: [Candidate]) -> Int { chosen.sum(one => one.priority) }
+type Count = Int where 1 <= it <= 30
 
 test "every packing is made of the candidates, and no two in it clash" (
   seed: u32,
+  count: Count,
   x: Reach,
   y: Reach,
 ) {
   spacing = Spacing { x, y }
-  candidates = scattered(seed, 20, 20)
+  candidates = scattered(seed, count, 20, 20, least_priority: 0)
   for packing in shake(candidates, spacing, 0) {
     for i, one in packing {
       expect candidates.has(one) and not packing[..i].any(other => spacing.clash(one, other))
@@ -27,11 +19,14 @@ test "every packing is made of the candidates, and no two in it clash" (
   }
 }
 
-test "a single column or row gets its best total" (seed: u32, x: Reach, y: Reach, is_row: Bool) {
-  spacing = Spacing { x, y }
-  candidates = if is_row { scattered(seed, 40, y) } else { scattered(seed, x, 40) }
-  best = sweep.best_set(candidates, spacing, 10_000_000) else panic("that's enough effort")
-  expect shake(candidates, spacing, 0).map(total).max() == total(best)
+// A row is made by mirroring a column, since the sweep can give up on a long row.
+test "a single column or row gets its best total" (seed: u32, count: Count, x: Reach, y: Reach) {
+  column = scattered(seed, count, x, 40, least_priority: 0)
+  best = sweep.best_set(column, Spacing { x, y }, 10_000_000) else panic("that's enough effort")
+  expect shake(column, Spacing { x, y }, 0).map(total).max() == total(best)
+
+  row = column.map(one => Candidate { ..one, center: Point { x: one.center.y, y: one.center.x } })
+  expect shake(row, Spacing { x: y, y: x }, 0).map(total).max() == total(best)
 }
 
 test "two columns at the sides replace a better one down the middle" {

@@ -1,15 +1,14 @@
 import random
 import ./geometry { Point }
+import ./packing { total }
+import ./samples { scattered }
 
 const spacing = Spacing { x: 100, y: 10 }
 
-fn scattered(seed: u32, count: Size, width: Int, height: Int) -> List<Candidate> {
-  var rng = random.new(seed)
-  List.filled_by(count, source => Candidate {
-    source,
-    center: Point { x: rng.below(width), y: rng.below(height) },
-    priority: 1 + rng.below(10),
-  })
+// What taking the candidates in order of priority gives.
+fn total_by_priority(candidates: [Candidate]) -> Int {
+  first = candidates.max_by(one => one.priority) else return 0
+  first.priority + total_by_priority(candidates.filter(other => not spacing.clash(first, other)))
 }
 
 test "with any effort, nothing clashes and the total is no worse than by priority" (
@@ -18,7 +17,7 @@ test "with any effort, nothing clashes and the total is no worse than by priorit
 ) {
   candidates = scattered(seed, 40, 500, 40)
   choice = choose(candidates, spacing, Int(effort) * 20)
-  expect total(choice.chosen) >= total(by_priority(candidates, spacing))
+  expect total(choice.chosen) >= total_by_priority(candidates.sorted_by(one => one.source))
   for i, one in choice.chosen {
     expect not choice.chosen[..i].any(other => spacing.clash(one, other))
   }
