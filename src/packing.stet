@@ -1,35 +1,97 @@
-// Finds good sets of stripes that don't clash, in a field that's too dense to sweep.
+// Finds a good set of stripes that don't clash, in a field that's too crowded to sweep whole. Such
+// a set is a packing, and is always a list of candidates. There are two steps.
 //
-// No two stripes fit side by side in a lane that's as wide as their spacing, so the best set in
-// such a lane takes one pass to find, however dense it is. But choosing lane by lane gets stuck, as
-// when a column down the middle leaves no room on either side. So the field is shaken, like a box
-// being packed: each pass pulls the stripes toward one side, and the pulls grow gentler.
+// The first works in lanes, which are one spacing wide. No two stripes fit side by side in a lane,
+// so its best set takes one pass to find, however dense it is. But choosing lane by lane gets
+// stuck, as when a column down the middle leaves no room on either side. So the field is shaken,
+// like a box being packed: each pass pulls the stripes toward one side, and the pulls grow gentler.
+//
+// The second improves the best packing with members of the others, which are few enough to sweep.
+// It works in bands, which are two spacings wide.
 import random
 import ./geometry { Point }
 import ./sweep { Candidate, Spacing }
 
-type Side = left | right | bottom | top
+// Returns a packing that's worth at least as much as taking the candidates by priority.
+pub fn good_set(candidates: [Candidate], spacing: Spacing, effort: Int) -> List<Candidate> {
+  claim every one in result { candidates.has(one) }
 
-// Returns the sources of the best packing, once it's been improved with pieces of the others. Their
-// members are few enough to sweep, in upright lanes and then in level ones.
-pub fn good_set(candidates: [Candidate], spacing: Spacing, effort: Int) -> Set<Size> {
   var packings = shake(candidates, spacing, effort)
   packings.push(by_priority(candidates, spacing))
-  var packed = Set<Size>()
-  for one in packings { packed.extend(sources_of(one)) }
-
   best = packings.max_by(total) else panic("one was just added")
-  shortlist = candidates.filter(candidate => packed.has(candidate.source))
-  upright = improved(Set.of(sources_of(best)), shortlist, spacing, effort)
-  improved(upright, shortlist.map(transposed), Spacing { x: spacing.y, y: spacing.x }, effort)
+
+  shortlist = members_of(packings, candidates)
+  upright = View(shortlist, spacing, :left).improved(best, effort)
+  level = View(shortlist, spacing, :bottom).improved(upright, effort)
+  members_of([level], candidates)
 }
 
-// Returns the set that each pass left. They're the same on every run.
+// The candidates that are in any of the packings, in their own order.
+fn members_of(packings: [List<Candidate>], candidates: [Candidate]) -> List<Candidate> {
+  claim every one in result { candidates.has(one) }
+
+  var sources = Set<Size>()
+  for packing in packings { sources.extend(packing.map(one => one.source)) }
+  candidates.filter(one => sources.has(one.source))
+}
+
+fn by_priority(candidates: [Candidate], spacing: Spacing) -> List<Candidate> {
+  var chosen = List<Candidate>()
+  for candidate in candidates.sorted_by(one => -one.priority) {
+    if not chosen.any(other => spacing.clash(candidate, other)) { chosen.push(candidate) }
+  }
+
+  chosen
+}
+
+pub fn total(candidates: [Candidate]) -> Int { candidates.sum(candidate => candidate.priority) }
+
+type Side = left | right | bottom | top
+
+// Where the candidate is once the field is turned so that this side is on the left.
+fn Side.turn(self, candidate: Candidate) -> Candidate {
+  Point { x, y } = candidate.center
+  center = match self {
+    :left => Point { x, y }
+    :right => Point { x: -x, y }
+    :bottom => Point { x: y, y: x }
+    :top => Point { x: -y, y: x }
+  }
+
+  Candidate { ..candidate, center }
+}
+
+// The turn for the top is a quarter turn, so three more undo it. Each of the others undoes itself.
+fn Side.turn_back(self, candidate: Candidate) -> Candidate {
+  if self is :top { @turn(@turn(@turn(candidate))) } else { @turn(candidate) }
+}
+
+// The field as it looks when it's turned so that one side is on the left. Lanes and bands run up a
+// view. The packings that its methods take and return aren't turned.
+type View {
+  side: Side,
+  candidates: List<Candidate>,  // from the bottom up
+  spacing: Spacing,
+  left: Int,  // the least x
+}
+
+fn View.new(candidates: [Candidate], spacing: Spacing, side: Side) -> View {
+  var turned = candidates.map(one => side.turn(one))
+  turned.sort_by_int(one => one.center.y)
+  View {
+    side,
+    left: turned.map(one => one.center.x).min() else panic("there's a candidate"),
+    candidates: turned,
+    spacing: if side is :left | :right { spacing } else { Spacing { x: spacing.y, y: spacing.x } },
+  }
+}
+
+// Returns the packing that each pass left. They're the same on every run.
 fn shake(candidates: [Candidate], spacing: Spacing, effort: Int) -> List<List<Candidate>> {
   require candidates.size > 0
 
   views = Side.all.map(side => View(candidates, spacing, side))
-  var rng = random.new(0), packings = List<List<Size>>()
+  var rng = random.new(0), packings = List<List<Candidate>>()
 
   // If the field is a single column or a single row, one of these is its best set.
   for side in [Side.left, Side.bottom] { packings.push(views[Int(side)].repack([], 0, 0.0)) }
@@ -40,7 +102,7 @@ fn shake(candidates: [Candidate], spacing: Spacing, effort: Int) -> List<List<Ca
   passes = effort / (2 * candidates.size)
   length = (passes / views.size).clamp(4, 12)
   for round in 0..(passes / length).clamp(views.size, 4 * views.size) {
-    var packing = List<Size>()
+    var packing = List<Candidate>()
     for pass in 0..length {
       view = views[if pass == 0 { round % views.size } else { rng.below(views.size) }]
       shift = if pass == 0 and round < views.size { 0 } else { rng.below(view.spacing.x) }
@@ -49,7 +111,7 @@ fn shake(candidates: [Candidate], spacing: Spacing, effort: Int) -> List<List<Ca
     }
   }
 
-  packings.map(packing => packing.map(at => candidates[at]))
+  packings
 }
 
 // The share of its priority that a candidate loses by lying at the far edge of its lane. It falls
@@ -58,61 +120,35 @@ fn pull_at(pass: Int, length: Int) -> F64 {
   if pass == length - 1 { 0.0 } else { 1.0 - 0.7 * F64(pass) / F64(length - 2) }
 }
 
-// The field as it looks when it's turned so that one side is on the left.
-type View {
-  candidates: List<Candidate>,  // from the bottom up, each with its position as its source
-  spacing: Spacing,
-  left: Int,  // the least x
-}
-
-fn View.new(candidates: [Candidate], spacing: Spacing, side: Side) -> View {
-  var turned = List.filled_by(candidates.size, at => {
-    Point { x, y } = candidates[at].center
-    center = match side {
-      :left => Point { x, y }
-      :right => Point { x: -x, y }
-      :bottom => Point { x: y, y: x }
-      :top => Point { x: -y, y: x }
-    }
-
-    Candidate { ..candidates[at], source: at, center }
-  })
-
-  turned.sort_by_int(candidate => candidate.center.y)
-  View {
-    left: turned.map(candidate => candidate.center.x).min() else panic("there's a candidate"),
-    candidates: turned,
-    spacing: if side is :left | :right { spacing } else { Spacing { x: spacing.y, y: spacing.x } },
-  }
-}
-
 // Goes across the field in lanes that begin `shift` to the left of it. Each lane is chosen afresh,
-// while the two beside it stay fixed. A packing is a list of positions.
-fn View.repack(self, packing: [Size], shift: Int, pull: F64) -> List<Size> {
-  var was_chosen = List.filled(@candidates.size, false)
-  for at in packing { was_chosen[at] = true }
-
+// while the two beside it stay fixed.
+fn View.repack(self, packing: [Candidate], shift: Int, pull: F64) -> List<Candidate> {
+  start = @left - shift
   width = @spacing.x
-  lanes = @candidates.group_by(one => (one.center.x - @left + shift) / width)
-  var repacked = List<Size>(), on_left = List<Candidate>()
+  lanes = in_lanes(@candidates, start, width)
+  chosen_before = in_lanes(packing.map(one => @side.turn(one)), start, width)
+
+  var repacked = List<Candidate>(), on_left = List<Candidate>()
   for number in lanes.keys().sorted() {
     var fixed = take on_left
-    if lanes.get(number + 1) is some(next) {
-      fixed.append(next.filter(one => was_chosen[one.source]))
-    }
-
+    if chosen_before.get(number + 1) is some(on_right) { fixed.extend(on_right) }
     fixed.sort_by_int(one => one.center.y)
 
-    edge = @left - shift + number * width
+    edge = start + number * width
     lane = lanes.get(number) else panic("that's one of the keys")
     on_left = best_column(clear_of(lane, fixed, @spacing), @spacing.y, one => {
       F64(one.priority) * (1.0 - pull * F64(one.center.x - edge) / F64(width))
     })
 
-    for one in on_left { repacked.push(one.source) }
+    for one in on_left { repacked.push(@side.turn_back(one)) }
   }
 
   repacked
+}
+
+// The candidates by the number of their lane, counted from the one that begins at `start`.
+fn in_lanes(candidates: [Candidate], start: Int, width: Int) -> Map<Int, List<Candidate>> {
+  candidates.group_by(one => (one.center.x - start) / width)
 }
 
 // Those in the lane that clash with nothing that's fixed. Both lists go from the bottom up.
@@ -152,72 +188,58 @@ fn best_column(lane: [Candidate], pitch: Int, weight: fn(Candidate) -> F64) -> L
   column
 }
 
-fn sources_of(candidates: [Candidate]) -> List<Size> { candidates.map(one => one.source) }
-
-fn transposed(candidate: Candidate) -> Candidate {
-  Candidate { ..candidate, center: Point { x: candidate.center.y, y: candidate.center.x } }
-}
-
-// There may be many lanes, so each gets a tenth of the effort.
-fn improved(
-  take chosen: Set<Size>,
-  candidates: [Candidate],
-  spacing: Spacing,
-  effort: Int,
-) -> Set<Size> {
-  var lanes = Lanes { candidates: candidates.sorted_by(one => one.center.x), spacing, chosen }
-  while lanes.improve_all(2 * spacing.x, effort / 10) {}
-  lanes.chosen
-}
-
-fn by_priority(candidates: [Candidate], spacing: Spacing) -> List<Candidate> {
-  var chosen = List<Candidate>()
-  for candidate in candidates.sorted_by(one => -one.priority) {
-    if not chosen.any(other => spacing.clash(candidate, other)) { chosen.push(candidate) }
+// Goes across the field in bands, again and again until the total stops rising.
+fn View.improved(self, packing: [Candidate], effort: Int) -> List<Candidate> {
+  var bands = Bands {
+    candidates: from_the_left(@candidates),
+    packing: from_the_left(packing.map(one => @side.turn(one))),
+    spacing: @spacing,
   }
 
-  chosen
+  // There may be many bands, so each gets a tenth of the effort.
+  while bands.improve_all(effort / 10) {}
+  bands.packing.map(one => @side.turn_back(one))
 }
 
-pub fn total(candidates: [Candidate]) -> Int { candidates.sum(candidate => candidate.priority) }
-
-// A selection that's improved one upright lane at a time, while the rest of it stays fixed.
-type Lanes {
-  candidates: List<Candidate>,  // from left to right
-  spacing: Spacing,
-  chosen: Set<Size>,  // their sources
+fn from_the_left(candidates: [Candidate]) -> List<Candidate> {
+  candidates.sorted_by(one => one.center.x)
 }
 
-fn Lanes.has(self, candidate: Candidate) -> Bool { @chosen.has(candidate.source) }
+// A packing that's improved one band at a time, while the rest of it stays fixed. Both lists go
+// from left to right.
+type Bands { candidates: List<Candidate>, packing: List<Candidate>, spacing: Spacing }
 
-fn Lanes.between(self, left: Int, right: Int) -> List<Candidate> {
-  start = @candidates.partition_point(candidate => candidate.center.x < left)
-  end = @candidates.partition_point(candidate => candidate.center.x < right)
-  copy @candidates[start..end]
-}
-
-// Goes once across the field, in lanes that overlap. Returns whether the total rose.
-fn Lanes.improve_all(edit self, width: Int, effort: Int) -> Bool {
+// Goes once across the field, in bands that overlap by half. Returns whether the total rose.
+fn Bands.improve_all(edit self, effort: Int) -> Bool {
   var has_improved = false, next_left = Int.min_value()
   for at in 0..@candidates.size {
     left = @candidates[at].center.x
     if left < next_left { continue }
-    next_left = left + width / 2
-    if @improve(left, left + width, effort) { has_improved = true }
+    next_left = left + @spacing.x
+    if @improve(left, left + 2 * @spacing.x, effort) { has_improved = true }
   }
 
   has_improved
 }
 
-fn Lanes.improve(edit self, left: Int, right: Int, effort: Int) -> Bool {
-  lane = @between(left, right)
-  beside = @between(left - @spacing.x, left) + @between(right, right + @spacing.x)
-  fixed = beside.filter(candidate => @has(candidate))
-  free = lane.filter(candidate => not fixed.any(other => @spacing.clash(candidate, other)))
+fn Bands.improve(edit self, left: Int, right: Int, effort: Int) -> Bool {
+  band = between(@candidates, left, right)
+  fixed = between(@packing, left - @spacing.x, left) + between(@packing, right, right + @spacing.x)
+  free = band.filter(one => not fixed.any(other => @spacing.clash(one, other)))
   best = sweep.best_set(free, @spacing, effort) else return false
-  if total(best) <= total(lane.filter(candidate => @has(candidate))) { return false }
+  if total(best) <= total(between(@packing, left, right)) { return false }
 
-  for candidate in lane { _ = @chosen.swap_remove(candidate.source) }
-  for candidate in best { _ = @chosen.add(candidate.source) }
+  @packing = @packing[..count_before(@packing, left)]
+    + from_the_left(best)
+    + @packing[count_before(@packing, right)..]
   true
+}
+
+// In these two, the candidates go from left to right.
+fn between(candidates: [Candidate], left: Int, right: Int) -> [Candidate] {
+  candidates[count_before(candidates, left)..count_before(candidates, right)]
+}
+
+fn count_before(candidates: [Candidate], x: Int) -> Size {
+  candidates.partition_point(one => one.center.x < x)
 }

@@ -73,6 +73,5 @@ fn choose_in_group(candidates: [Candidate], spacing: Spacing, effort: Int) -> Ch
     return Choice { chosen, is_best: true }
   }
 
-  sources = packing.good_set(candidates, spacing, effort)
-  Choice { chosen: candidates.filter(candidate => sources.has(candidate.source)), is_best: false }
+  Choice { chosen: packing.good_set(candidates, spacing, effort), is_best: false }
 }
