@@ -86,6 +86,21 @@ fn View.new(candidates: [Candidate], spacing: Spacing, side: Side) -> View {
   }
 }
 
+// These trade time for total. The figures are from 258 crowded fields of test/crowds.py.
+//
+// What a pass is charged for each candidate, out of the effort. Charging half as much gained 0.02%
+// on average and took a tenth longer, and charging twice as much lost up to 4%.
+const effort_per_candidate = 2
+
+// However dense the field is, a round has a full pull, a middling one, a gentle one and then none.
+const least_passes_in_round = 4
+
+// Rounds half as long lost up to 3%, and rounds twice as long gained only 0.1% on average.
+const most_passes_in_round = 12
+
+// One round for each side lost up to 5%, and eight gained only 0.03% on average.
+const most_rounds_per_side = 4
+
 // Returns the packing that each pass left. They're the same on every run.
 fn shake(candidates: [Candidate], spacing: Spacing, effort: Int) -> List<List<Candidate>> {
   require candidates.size > 0
@@ -99,9 +114,10 @@ fn shake(candidates: [Candidate], spacing: Spacing, effort: Int) -> List<List<Ca
   // A round starts from an empty field, and each side has one that begins right against it. The
   // fewer candidates there are, the more time there is for longer rounds, and then for more of
   // them.
-  passes = effort / (2 * candidates.size)
-  length = (passes / views.size).clamp(4, 12)
-  for round in 0..(passes / length).clamp(views.size, 4 * views.size) {
+  passes = effort / (effort_per_candidate * candidates.size)
+  length = (passes / views.size).clamp(least_passes_in_round, most_passes_in_round)
+  rounds = (passes / length).clamp(views.size, most_rounds_per_side * views.size)
+  for round in 0..rounds {
     var packing = List<Candidate>()
     for pass in 0..length {
       view = views[if pass == 0 { round % views.size } else { rng.below(views.size) }]
