@@ -3,11 +3,8 @@
 import csv
 import unicode
 import ./instrument { Priority, Role }
+import ./mask_set { MaskCount, most_masks }
 import ./sky
-
-pub const most_masks = 20
-
-pub type MaskCount = Int where 1 <= it <= most_masks, "has to be from 1 to 20"
 
 // `visits` is the number of masks that a target is wanted on. It means nothing for a star.
 pub data Entry { name: Text, position: sky.Position, role: Role, visits: MaskCount = 1 }

@@ -5,11 +5,11 @@ import cli
 import file_details
 import io
 import system
-import ./catalog { BadList, Entry, most_masks }
+import ./catalog { BadList, Entry }
 import ./extension
 import ./geometry { Length }
 import ./index
-import ./mask_set
+import ./mask_set { most_masks }
 import ./options { Options }
 import ./plan { Field, Plan }
 import ./plate

@@ -1,11 +1,15 @@
 // Plans several masks for one field. Each is the best in its turn, with no looking ahead.
 part proofs/mask_set
 
-import ./catalog { MaskCount }
 import ./instrument { Instrument, Source }
 import ./mask { Mask, has_room_alone, stars_allow_a_mask }
 import ./plan { Field, Plan, Slit }
 import ./sky { Rotation }
+
+pub const most_masks = 20
+
+// The size of a set, or the number of its masks that a target is wanted on.
+pub type MaskCount = Int where 1 <= it <= most_masks, "has to be from 1 to 20"
 
 pub type Status = done | needs_another_mask | fits_at_no_rotation
 

@@ -1,8 +1,8 @@
 // The command line, and the instrument that it describes.
 import cli
-import ./catalog { MaskCount }
 import ./geometry { Extent, Length, Millimeters, max_microns }
 import ./instrument { Instrument }
+import ./mask_set { MaskCount }
 import ./sky { Position, Rotation, Scale }
 
 // Chooses which targets get a slit, and saves plate.svg, stripes.svg and table.txt. With --masks,
