@@ -2,9 +2,10 @@
 // millimeters, with y down. So the plate's center is at 0,0 in each file.
 import markup
 import ./geometry { Rect }
+import ./notation { mm }
 import ./plan { Field, Plan }
-import ./report { mm }
 import ./sky { Rotation }
+import ./summary
 
 // The part of the plane that a picture shows, or that something in it covers.
 pub data Area { left: Int, right: Int, bottom: Int, top: Int }
@@ -63,7 +64,7 @@ const headline_room = 90
 
 // A set's lines are longer than a single mask's, so they shrink to keep "(crowded)" in view.
 pub fn headline(x: Int, y: Int, size: Int, field: Field, made: Plan, number: Int?) -> Html {
-  words = report.headline(field, made, number)
+  words = summary.headline(field, made, number)
   is_too_long = number is not none and words.char_count() > headline_room
   label(x, y, if is_too_long { size * headline_room / words.char_count() } else { size }, words)
 }

@@ -1,7 +1,7 @@
 // index.csv, from which scripts learn which target is in each slit of a set.
 import csv
 import ./mask_set { MaskSet, Status }
-import ./report { hole_number, mask_number }
+import ./notation { hole_number, mask_number }
 
 // Every index begins with this, which tells it from a user's own file of that name.
 pub const heading = "name,priority,visits,slits,status"

@@ -10,12 +10,14 @@ import ./extension
 import ./geometry { Length }
 import ./index
 import ./mask_set { most_masks }
+import ./notation
 import ./options { Options }
 import ./plan { Field, Plan }
 import ./plate
 import ./preview
-import ./report
 import ./sky
+import ./summary
+import ./tables
 
 // Files are only changed by `save`, which runs at most once, and only after a mask has been made.
 claim never uses files except [io.read_text, save]
@@ -27,7 +29,7 @@ type Failure = no_mask(Text) | bad_input(Text) | not_saved(Text)
 data Sheet { name: Text, text: Text }
 
 // What a run saves, in order, and what it prints afterward.
-data Output { sheets: List<Sheet>, summary: Text }
+data Output { sheets: List<Sheet>, printed: Text }
 
 const index_name = "index.csv"
 
@@ -123,7 +125,7 @@ fn save(sheets: [Sheet], folder: Path, targets: Path, stars: Path) {
 fn mask_sheets(field: Field, made: Plan, number: Int?) -> List<Sheet> {
   [table_name, preview_name, plate_name] = mask_sheet_names(number)
   [
-    Sheet { name: table_name, text: report.full_text(field, made, number) },
+    Sheet { name: table_name, text: tables.full_text(field, made, number) },
     Sheet { name: preview_name, text: preview.draw(field, made, number) },
     Sheet { name: plate_name, text: plate.draw(field, made, number) },
   ]
@@ -132,34 +134,34 @@ fn mask_sheets(field: Field, made: Plan, number: Int?) -> List<Sheet> {
 fn make_output(field: Field, given: Options, amount: Length?) -> Output {
   most = given.masks else {
     made = extension.apply(field.instrument, plan.make(field, given.angles()), amount)
-    summary = report.summary(field, made) + report.extension_summary(field, [made])
-    return Output { sheets: mask_sheets(field, made, none), summary }
+    printed = summary.of_mask(field, made) + summary.of_extension(field, [made])
+    return Output { sheets: mask_sheets(field, made, none), printed }
   }
 
   set = mask_set.make(field, given.angles(), most)
   plans = set.plans.map(made => extension.apply(field.instrument, made, amount))
   var sheets = List<Sheet>()
   for at, made in plans {
-    sheets.append(mask_sheets(set.field_before(at), made, report.mask_number(at)))
+    sheets.append(mask_sheets(set.field_before(at), made, notation.mask_number(at)))
   }
 
   // The index comes last, so that it's never there without the sheets that it names.
   sheets.push(Sheet { name: index_name, text: index.text(set) })
-  Output { sheets, summary: report.set_summary(set) + report.extension_summary(field, plans) }
+  Output { sheets, printed: summary.of_set(set) + summary.of_extension(field, plans) }
 }
 
 fn run(given: Options) {
   amount = given.extension() catch bad { fail Failure.bad_input(bad.message) }
   field = read_field(given)
-  Output { sheets, summary } = make_output(field, given, amount) catch refusal {
-    fail Failure.no_mask(report.rotation_table(field, refusal.trials, none))
+  Output { sheets, printed } = make_output(field, given, amount) catch refusal {
+    fail Failure.no_mask(tables.rotation_table(field, refusal.trials, none))
   }
 
   save(sheets, folder_path(given.out), given.targets.path(), given.stars.path()) catch io.Error(e) {
     fail Failure.not_saved("the sheets weren't all saved: {e.unquoted()}")
   }
 
-  for line in summary.lines() { Console.print(line) }
+  for line in printed.lines() { Console.print(line) }
 }
 
 fn report_error(exit_code: u8, message: Str) -> u8 {

@@ -1,8 +1,8 @@
 // Draws the plate at full size. The group "cut" has its outline and holes, and nothing else.
 import markup
 import ./drawing { Area, label, line }
+import ./notation { dimensions, mm }
 import ./plan { Field, Plan }
-import ./report { dimensions, mm }
 import ./tags { Tag }
 
 // Sizes on paper, in microns. The default plate fits on A4 or Letter.

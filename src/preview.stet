@@ -4,8 +4,8 @@ import markup
 import ./drawing { Area, box, label }
 import ./geometry { Point, Rect }
 import ./instrument { Hole }
+import ./notation { dimensions, mm }
 import ./plan { Field, Plan }
-import ./report { dimensions, mm }
 import ./tags { Tag }
 
 const paper = "#0d1321"

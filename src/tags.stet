@@ -4,7 +4,7 @@ import unicode
 import ./drawing { Area, label }
 import ./geometry { Rect }
 import ./instrument { Hole }
-import ./report { hole_number }
+import ./notation { hole_number }
 
 // A tag lies on the side of its hole that faces the middle of the plate.
 pub data Tag { hole: Hole, number: Text, words: Text, size: Int }

@@ -1,71 +1,16 @@
-// The numbered target table, and the words that the command and the drawings share with it.
+// table.txt: a mask's summary, and then tables of its setup, targets, stars and rotations.
 import unicode
-import ./extension
-import ./geometry { Extent, Length, millimeters }
+import ./geometry { Length, millimeters }
 import ./instrument { Misfit }
 import ./mask { Outcome, Unusable }
-import ./mask_set { MaskSet }
+import ./notation { degrees, dimensions, hole_number, mask_number, mm }
 import ./plan { Field, Plan, Trial }
 import ./sky { Rotation }
-
-// The number that people see for the hole at this position in a mask.
-pub fn hole_number(at: Size) -> Int { at + 1 }
-
-// The number that people see for the mask at this position in a set.
-pub fn mask_number(at: Size) -> Int { at + 1 }
-
-pub fn degrees(rotation: Rotation) -> Text { "{rotation.text().without_trailing_zeros()}°" }
-
-// In millimeters, with no more places than it needs.
-pub fn mm(microns: Int) -> Text { "{millimeters(microns).text().without_trailing_zeros()}" }
-
-pub fn dimensions(extent: Extent) -> Text { "{mm(extent.width)} x {mm(extent.height)} mm" }
-
-// What was chosen, in a line. A mask only has a number if it's one of a set.
-pub fn headline(field: Field, made: Plan, number: Int? = none) -> Text {
-  targets = field.entries.count(entry => entry.role is :target(_))
-    - made.mask.outcomes.count(outcome => outcome is :misfit(:done))
-  slits = made.mask.slit_count()
-  stars = made.mask.holes.size - slits
-  choice = "{degrees(made.rotation)}: {slits} of {targets.with_noun("target", "targets")}, "
-    + "total priority {made.mask.total()}, {stars.with_noun("alignment star", "alignment stars")}"
-  shown = number else return "Rotation {choice}"
-  "Mask {shown}, rotation {choice}{if made.is_best() { "" } else { " (crowded)" }}"
-}
-
-pub fn summary(field: Field, made: Plan, number: Int? = none) -> Text {
-  tried = made.trials.size.with_noun("rotation", "rotations")
-  certainty = if made.is_best() {
-    "No mask at the {tried} tried has a higher total."
-  } else {
-    "This is the best found at the {tried} tried. The field was too crowded to rule out a better one."
-  }
-
-  "{headline(field, made, number)}\n{certainty}\n"
-}
-
-pub fn set_summary(set: MaskSet) -> Text {
-  var text = ""
-  for at, made in set.plans {
-    text.add("{headline(set.field_before(at), made, mask_number(at))}\n")
-  }
-
-  text
-    + "Masks: {set.plans.size}. Done: {set.count(:done)}. "
-    + "Need another mask: {set.count(:needs_another_mask)}. "
-    + "Fit at no rotation: {set.count(:fits_at_no_rotation)}.\n"
-}
-
-// The last line that a run prints, or nothing if it didn't lengthen its slits.
-pub fn extension_summary(field: Field, plans: [Plan]) -> Text {
-  if plans.all(made => made.extension is none) { return "" }
-  added = plans.sum(made => extension.length_added(field.instrument, made))
-  "Slit length added: {millimeters(added).text()} mm.\n"
-}
+import ./summary
 
 pub fn full_text(field: Field, made: Plan, number: Int? = none) -> Text {
   sections = [
-    summary(field, made, number),
+    summary.of_mask(field, made, number),
     setup_table(field, made.extension),
     target_table(field, made),
     star_table(field, made),
@@ -180,7 +125,7 @@ fn left_out_row(about: List<Text>, shows_ends: Bool, reason: Str) -> List<Text> 
   ["-"] + about + blanks + [reason]
 }
 
-pub fn hole_name(field: Field, made: Plan, at: Size) -> Text {
+fn hole_name(field: Field, made: Plan, at: Size) -> Text {
   hole = made.mask.holes[at]
   kind = if hole.role is :target(_) { "slit" } else { "star hole" }
   "{kind} {hole_number(at)} ({field.entries[hole.source].name})"

@@ -1,7 +1,7 @@
 import random
 import ./catalog { Entry }
-import ./samples { entry, toy_field }
 import ./extension
+import ./samples { entry, toy_field }
 
 test "the whole table, with every reason for leaving something out" {
   field = toy_field([
@@ -94,7 +94,8 @@ test "a target that's done is listed with its masks, and isn't counted as waitin
   field = first.after([one, plan.make(first.after([one]), [0])])
 
   made = plan.make(field, [0])
-  expect headline(field, made) == "Rotation 0°: 1 of 2 targets, total priority 2, 0 alignment stars"
+  expect summary.headline(field, made)
+    == "Rotation 0°: 1 of 2 targets, total priority 2, 0 alignment stars"
   expect target_table(field, made) == """
     Slit  Target  Priority         RA        Dec   x mm   y mm  Left out because
        1  last           2  10.000000   0.001000  0.000  0.010
@@ -111,16 +112,6 @@ test "a total that may not be the best says so" {
   text = full_text(field, Plan { ..plan.make(field, [0]), trials: [trial] })
   expect text.contains("too crowded to rule out a better one")
   expect text.contains("chosen; crowded, so a higher total may exist")
-}
-
-test "a set's line says so if any rotation was crowded, even one that lost" {
-  field = toy_field([entry("a", :target(1), 0, 0)])
-  made = plan.make(field, [0])
-  line = "Mask 1, rotation 0°: 1 of 1 target, total priority 1, 0 alignment stars"
-  expect headline(field, made, 1) == line
-
-  lost = Trial { rotation: 90, verdict: :usable(plan.Score { total: 0, slits: 0, is_best: false }) }
-  expect headline(field, Plan { ..made, trials: made.trials + [lost] }, 1) == "{line} (crowded)"
 }
 
 test "each target has one line, with the next slit number or else a reason" (seed: u32) {
