@@ -1,19 +1,36 @@
 // table.txt: a mask's summary, and then tables of its setup, targets, stars and rotations.
 import unicode
+import ./catalog { Entry }
 import ./geometry { Length, millimeters }
-import ./instrument { Misfit }
+import ./instrument { Hole, Misfit }
 import ./mask { Outcome, Unusable }
 import ./notation { degrees, dimensions, hole_number, mask_number, mm }
 import ./plan { Field, Plan, Trial }
 import ./sky { Rotation }
 import ./summary
 
+// The entries are listed in two tables, whose first three headings differ.
+table Group | number: Str | entry: Str | rank: Str {
+  targets   | "Slit"      | "Target"   | "Priority"
+  stars     | "Hole"      | "Star"     | "Required"
+}
+
+fn Group.has(self, entry: Entry) -> Bool { (entry.role is :target(_)) == (self is :targets) }
+
+// The columns that say where a hole is. They're blank for an entry that has none.
+table Measure | heading: Str {
+  x           | "x mm"
+  y           | "y mm"
+  top         | "top mm"
+  bottom      | "bottom mm"
+}
+
 pub fn full_text(field: Field, made: Plan, number: Int? = none) -> Text {
   sections = [
     summary.of_mask(field, made, number),
     setup_table(field, made.extension),
-    target_table(field, made),
-    star_table(field, made),
+    entry_table(field, made, :targets),
+    entry_table(field, made, :stars),
     rotation_table(field, made.trials, made.rotation),
   ]
   sections.join("\n")
@@ -40,22 +57,21 @@ fn setup_table(field: Field, asked: Length?) -> Text {
   unicode.format_table(rows, [])
 }
 
-// The entries that the target table lists, or else the star table. Those with a hole come first, by
-// number, and the rest follow from the highest priority down.
-fn listed(field: Field, outcomes: [Outcome], are_targets: Bool) -> List<Size> {
+// The group's entries. Those with a hole come first, by number, and the rest follow from the
+// highest priority down.
+fn listed(field: Field, outcomes: [Outcome], group: Group) -> List<Size> {
   require outcomes.size == field.entries.size
   claim every index, entry in field.entries {
-    result.count_of(index) == if (entry.role is :target(_)) == are_targets { 1 } else { 0 }
+    result.count_of(index) == if (entry.role is :target(_)) == (group is :targets) { 1 } else { 0 }
   }
 
   var indexes = List<Size>()
   for index, entry in field.entries {
     invariant every other, its_entry in field.entries {
-      indexes.count_of(other)
-        == if other < index and (its_entry.role is :target(_)) == are_targets { 1 } else { 0 }
+      indexes.count_of(other) == if other < index and group.has(its_entry) { 1 } else { 0 }
     }
 
-    if (entry.role is :target(_)) == are_targets { indexes.push(index) }
+    if group.has(entry) { indexes.push(index) }
   }
 
   indexes.sorted_by(index => match outcomes[index] {
@@ -64,65 +80,61 @@ fn listed(field: Field, outcomes: [Outcome], are_targets: Bool) -> List<Size> {
   })
 }
 
-fn target_table(field: Field, made: Plan) -> Text {
-  targets = listed(field, made.mask.outcomes, true)
-  entry_table(field, made, ["Slit", "Target", "Priority"], targets, made.extension is not none)
-}
+fn entry_table(field: Field, made: Plan, group: Group) -> Text {
+  measures = measures_of(group, made)
+  headings: List<Text> = [group.number, group.entry, group.rank, "RA", "Dec"]
+  var rows: List<List<Text>> = [
+    headings + measures.map(measure => "{measure.heading}") + ["Left out because"],
+  ]
+  for index in listed(field, made.mask.outcomes, group) {
+    about = entry_cells(field.entries[index])
+    rows.push(match made.mask.outcomes[index] {
+      :cut(at) =>
+        ["{hole_number(at)}"] + about + measures.map(measure => measure.cell(made.mask.holes[at]))
+      :blocked_by(at) =>
+        left_out_row(about, measures, "stripe too close to {hole_name(field, made, at)}")
+      :misfit(reason) => left_out_row(about, measures, misfit_words(field, index, reason))
+    })
+  }
 
-fn star_table(field: Field, made: Plan) -> Text {
-  stars = listed(field, made.mask.outcomes, false)
-  entry_table(field, made, ["Hole", "Star", "Required"], stars, shows_ends: false)
-}
-
-fn entry_table(
-  field: Field,
-  made: Plan,
-  headings: List<Text>,
-  indexes: [Size],
-  shows_ends: Bool,
-) -> Text {
-  places = place_headings(shows_ends)
-  rows = [headings + ["RA", "Dec"] + places + ["Left out because"]]
-    + indexes.map(index => entry_row(field, made, index, shows_ends))
   var alignments: List<unicode.Align> = [:right, :left, :right, :right, :right]
-  alignments.grow_by(places.size, :right)
+  alignments.grow_by(measures.size, :right)
   unicode.format_table(rows, alignments)
 }
 
-fn place_headings(shows_ends: Bool) -> List<Text> {
-  if shows_ends { ["x mm", "y mm", "top mm", "bottom mm"] } else { ["x mm", "y mm"] }
+// A slit that was lengthened may be off center, so its ends are shown too.
+fn measures_of(group: Group, made: Plan) -> List<Measure> {
+  if group is :targets and made.extension is not none { [:x, :y, :top, :bottom] } else { [:x, :y] }
 }
 
-fn entry_row(field: Field, made: Plan, index: Size, shows_ends: Bool) -> List<Text> {
-  entry = field.entries[index]
+fn Measure.cell(self, hole: Hole) -> Text {
+  microns: Int = match self {
+    :x => hole.center.x
+    :y => hole.center.y
+    :top => hole.opening.top
+    :bottom => hole.opening.bottom
+  }
+
+  millimeters(microns).text()
+}
+
+fn entry_cells(entry: Entry) -> List<Text> {
   rank: Text = match entry.role {
     :target(priority) => "{priority}"
     :required_star => "yes"
     :spare_star => "no"
   }
 
-  about: List<Text> = [
+  [
     entry.name,
     rank,
     sky.coordinate_text(entry.position.ra),
     sky.coordinate_text(entry.position.dec),
   ]
-  match made.mask.outcomes[index] {
-    :cut(at) => {
-      hole = made.mask.holes[at]
-      var places: List<Int> = [hole.center.x, hole.center.y]
-      if shows_ends { places.extend([hole.opening.top, hole.opening.bottom]) }
-      ["{hole_number(at)}"] + about + places.map(microns => millimeters(microns).text())
-    }
-    :blocked_by(at) =>
-      left_out_row(about, shows_ends, "stripe too close to {hole_name(field, made, at)}")
-    :misfit(reason) => left_out_row(about, shows_ends, misfit_words(field, index, reason))
-  }
 }
 
-fn left_out_row(about: List<Text>, shows_ends: Bool, reason: Str) -> List<Text> {
-  blanks = List.filled<Text>(place_headings(shows_ends).size, "")
-  ["-"] + about + blanks + [reason]
+fn left_out_row(about: List<Text>, measures: [Measure], reason: Str) -> List<Text> {
+  ["-"] + about + List.filled<Text>(measures.size, "") + [reason]
 }
 
 fn hole_name(field: Field, made: Plan, at: Size) -> Text {

@@ -96,7 +96,7 @@ test "a target that's done is listed with its masks, and isn't counted as waitin
   made = plan.make(field, [0])
   expect summary.headline(field, made)
     == "Rotation 0°: 1 of 2 targets, total priority 2, 0 alignment stars"
-  expect target_table(field, made) == """
+  expect entry_table(field, made, :targets) == """
     Slit  Target  Priority         RA        Dec   x mm   y mm  Left out because
        1  last           2  10.000000   0.001000  0.000  0.010
        -  twice          5   9.999500   0.001000                done on masks 1, 2
@@ -121,7 +121,7 @@ test "each target has one line, with the next slit number or else a reason" (see
   }))
 
   made = plan.make(field, [0, 45])
-  text = target_table(field, made)
+  text = entry_table(field, made, :targets)
   rows = text.lines()[1..].map(line => line.words().list())
   expect rows.map(row => "{row[1]}").sorted() == field.entries.map(it => it.name).sorted()
   for at, row in rows {
