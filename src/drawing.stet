@@ -3,9 +3,8 @@
 import markup
 import ./geometry { Rect }
 import ./notation { mm }
-import ./plan { Field, Plan }
 import ./sky { Rotation }
-import ./summary
+import ./summary { Headline }
 
 // The part of the plane that a picture shows, or that something in it covers.
 pub data Area { left: Int, right: Int, bottom: Int, top: Int }
@@ -62,10 +61,9 @@ pub fn label(x: Int, y: Int, size: Int, words: Str) -> Html {
 // How many characters of a headline both pictures have room for, even in a wide font.
 const headline_room = 90
 
-// A set's lines are longer than a single mask's, so they shrink to keep "(crowded)" in view.
-pub fn headline(x: Int, y: Int, size: Int, field: Field, made: Plan, number: Int?) -> Html {
-  words = summary.headline(field, made, number)
-  is_too_long = number is not none and words.char_count() > headline_room
+pub fn headline(x: Int, y: Int, size: Int, title: Headline) -> Html {
+  words = title.words
+  is_too_long = title.may_shrink and words.char_count() > headline_room
   label(x, y, if is_too_long { size * headline_room / words.char_count() } else { size }, words)
 }
 

@@ -16,7 +16,7 @@ import ./plan { Field, Plan }
 import ./plate
 import ./preview
 import ./sky
-import ./summary
+import ./summary { MaskKind }
 import ./tables
 
 // Files are only changed by `save`, which runs at most once, and only after a mask has been made.
@@ -33,17 +33,16 @@ data Output { sheets: List<Sheet>, printed: Text }
 
 const index_name = "index.csv"
 
-// A mask only has a number if it's one of a set.
-fn mask_sheet_names(number: Int?) -> [Text; 3] {
-  suffix: Text = if number is some(shown) { "-{shown}" } else { "" }
+fn mask_sheet_names(kind: MaskKind) -> [Text; 3] {
+  suffix: Text = if kind is :in_set(number) { "-{number}" } else { "" }
   ["table{suffix}.txt", "stripes{suffix}.svg", "plate{suffix}.svg"]
 }
 
 // Every name that any run might have saved under.
 fn all_sheet_names() -> List<Text> {
   var names: List<Text> = [index_name]
-  names.extend(mask_sheet_names(none))
-  for number in 1..=most_masks { names.extend(mask_sheet_names(number)) }
+  names.extend(mask_sheet_names(:single))
+  for number in 1..=most_masks { names.extend(mask_sheet_names(:in_set(number))) }
   names
 }
 
@@ -122,27 +121,29 @@ fn save(sheets: [Sheet], folder: Path, targets: Path, stars: Path) {
   for sheet in sheets { io.save("{folder}/{sheet.name}", sheet.text) }
 }
 
-fn mask_sheets(field: Field, made: Plan, number: Int?) -> List<Sheet> {
-  [table_name, preview_name, plate_name] = mask_sheet_names(number)
+fn mask_sheets(field: Field, made: Plan, kind: MaskKind) -> List<Sheet> {
+  title = summary.headline(field, made, kind)
+  [table_name, preview_name, plate_name] = mask_sheet_names(kind)
   [
-    Sheet { name: table_name, text: tables.full_text(field, made, number) },
-    Sheet { name: preview_name, text: preview.draw(field, made, number) },
-    Sheet { name: plate_name, text: plate.draw(field, made, number) },
+    Sheet { name: table_name, text: tables.full_text(field, made, title) },
+    Sheet { name: preview_name, text: preview.draw(field, made, title) },
+    Sheet { name: plate_name, text: plate.draw(field, made, title) },
   ]
 }
 
 fn make_output(field: Field, given: Options, amount: Length?) -> Output {
   most = given.masks else {
     made = extension.apply(field.instrument, plan.make(field, given.angles()), amount)
-    printed = summary.of_mask(field, made) + summary.of_extension(field, [made])
-    return Output { sheets: mask_sheets(field, made, none), printed }
+    printed = summary.of_mask(made, summary.headline(field, made, :single))
+      + summary.of_extension(field, [made])
+    return Output { sheets: mask_sheets(field, made, :single), printed }
   }
 
   set = mask_set.make(field, given.angles(), most)
   plans = set.plans.map(made => extension.apply(field.instrument, made, amount))
   var sheets = List<Sheet>()
   for at, made in plans {
-    sheets.append(mask_sheets(set.field_before(at), made, notation.mask_number(at)))
+    sheets.append(mask_sheets(set.field_before(at), made, :in_set(notation.mask_number(at))))
   }
 
   // The index comes last, so that it's never there without the sheets that it names.

@@ -3,6 +3,7 @@ import markup
 import ./drawing { Area, label, line }
 import ./notation { dimensions, mm }
 import ./plan { Field, Plan }
+import ./summary { Headline }
 import ./tags { Tag }
 
 // Sizes on paper, in microns. The default plate fits on A4 or Letter.
@@ -14,7 +15,7 @@ const ruler_length = 50_000
 
 const ink = "#1d4e89"
 
-pub fn draw(field: Field, made: Plan, number: Int? = none) -> Text {
+pub fn draw(field: Field, made: Plan, title: Headline) -> Text {
   plate = field.instrument.plate_rect()
   page = Area {
     left: plate.left - border,
@@ -28,7 +29,7 @@ pub fn draw(field: Field, made: Plan, number: Int? = none) -> Text {
     <g id="notes" fill="{ink}">
     {margin_guide(field)}
     {numbers(field, made, page)}
-    {caption(field, made, number, page)}
+    {caption(field, made, title, page)}
     </g>
     <g id="cut">
     <g id="outline" fill="none" stroke="black" stroke-width="0.1">{drawing.rect(plate)}</g>
@@ -72,7 +73,7 @@ fn numbers(field: Field, made: Plan, page: Area) -> Html {
   }))
 }
 
-fn caption(field: Field, made: Plan, number: Int?, page: Area) -> Html {
+fn caption(field: Field, made: Plan, title: Headline, page: Area) -> Html {
   left = page.left + border
   top = page.bottom + caption_height
   setup = "Center {field.pointing.center} · {field.pointing.scale} arcsec/mm · "
@@ -86,7 +87,7 @@ fn caption(field: Field, made: Plan, number: Int?, page: Area) -> Html {
 
   advice = "At full size, this ruler is {mm(ruler_length)} mm long."
   """
-    <g font-weight="bold">{drawing.headline(left, top - 8_000, 3_200, field, made, number)}</g>
+    <g font-weight="bold">{drawing.headline(left, top - 8_000, 3_200, title)}</g>
     {label(left, top - 14_000, 2_700, setup)}
     <g stroke="{ink}" stroke-width="0.15">{ruler}</g>
     {label(left + ruler_length + 3_000, ruler_y + 1_000, 2_700, advice)}

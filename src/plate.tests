@@ -1,13 +1,17 @@
 import ./samples { entry, toy_field }
 import ./sky { Rotation }
 
+fn svg_of(field: Field, made: Plan, kind: summary.MaskKind = :single) -> Text {
+  draw(field, made, summary.headline(field, made, kind))
+}
+
 fn drawn(rotation: Rotation) -> Text {
   field = toy_field([
     entry("a", :target(2), 10, 20),
     entry("blocked", :target(1), 12, 22),
     entry("<guide> & co", :required_star, -20, -10),
   ])
-  draw(field, plan.make(field, [rotation]))
+  svg_of(field, plan.make(field, [rotation]))
 }
 
 test "one unit of the drawing is one millimeter on paper" {
@@ -40,15 +44,15 @@ test "a star's name is left off if it would be written across a slit" {
     entry("a", :target(2), 10, 0),
     entry("Gaia DR3 5057487398371", :required_star, -40, 0),
   ])
-  expect not draw(field, plan.make(field, [0])).contains("Gaia")
+  expect not svg_of(field, plan.make(field, [0])).contains("Gaia")
 }
 
 test "a set's line shrinks if it's too long for the page" {
   field = toy_field([entry("a", :target(1_000_000_000), 0, 0)])
   made = plan.make(field, [-172.125])
-  expect draw(field, made, 20).contains(`font-size="3.2">Mask 20, `)
+  expect svg_of(field, made, :in_set(20)).contains(`font-size="3.2">Mask 20, `)
 
   score = plan.Score { total: 0, slits: 0, is_best: false }
   crowded = Plan { ..made, trials: [plan.Trial { rotation: 0, verdict: :usable(score) }] }
-  expect draw(field, crowded, 20).contains(`font-size="2.938">Mask 20, `)
+  expect svg_of(field, crowded, :in_set(20)).contains(`font-size="2.938">Mask 20, `)
 }

@@ -6,6 +6,7 @@ import ./geometry { Point, Rect }
 import ./instrument { Hole }
 import ./notation { dimensions, mm }
 import ./plan { Field, Plan }
+import ./summary { Headline }
 import ./tags { Tag }
 
 const paper = "#0d1321"
@@ -41,7 +42,7 @@ fn layout_of(field: Field) -> Layout {
   Layout { view, unit: max(view.width(), view.height()).ceil_div(200) }
 }
 
-pub fn draw(field: Field, made: Plan, number: Int? = none) -> Text {
+pub fn draw(field: Field, made: Plan, title: Headline) -> Text {
   layout = layout_of(field)
   unit = layout.unit
   page = Area {
@@ -79,7 +80,7 @@ pub fn draw(field: Field, made: Plan, number: Int? = none) -> Text {
     {openings(made.mask.holes)}
     {on_top}
     <g fill="black">{names(field, made, unit)}</g>
-    {heading(field, made, number, layout)}
+    {heading(field, made, title, layout)}
     {legend(layout, is_dense)}
     """
   drawing.document(page, "1296", "{page.height() * 6 / unit}", "Stripes on the detector", body)
@@ -162,14 +163,14 @@ fn dot(x: Int, y: Int, radius: Int) -> Html {
     """
 }
 
-fn heading(field: Field, made: Plan, number: Int?, layout: Layout) -> Html {
+fn heading(field: Field, made: Plan, title: Headline, layout: Layout) -> Html {
   unit = layout.unit
   top = layout.view.top
   sizes = "Detector {dimensions(field.instrument.detector)} (solid) · "
     + "plate {dimensions(field.instrument.plate)} (dashed) · "
     + "stripes {mm(field.instrument.stripe_length)} mm long"
   """
-    <g fill="{ink}">{drawing.headline(-100 * unit, top + 13 * unit, 4 * unit, field, made, number)}</g>
+    <g fill="{ink}">{drawing.headline(-100 * unit, top + 13 * unit, 4 * unit, title)}</g>
     <g fill="{faint}">{label(-100 * unit, top + 7 * unit, 3 * unit, sizes)}</g>
     {drawing.compass(92 * unit, top + 11 * unit, 10 * unit, made.rotation, ink)}
     """

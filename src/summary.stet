@@ -5,19 +5,31 @@ import ./mask_set { MaskSet }
 import ./notation { degrees, mask_number }
 import ./plan { Field, Plan }
 
-// What was chosen, in a line. A mask only has a number if it's one of a set.
-pub fn headline(field: Field, made: Plan, number: Int? = none) -> Text {
+// A run makes either a single mask or a set, whose masks are numbered.
+pub type MaskKind = single | in_set(number: Int)
+
+// What was chosen, in a line. A drawing may make it smaller to fit, if `may_shrink` says so.
+pub data Headline { words: Text, may_shrink: Bool }
+
+pub fn headline(field: Field, made: Plan, kind: MaskKind) -> Headline {
   targets = field.entries.count(entry => entry.role is :target(_))
     - made.mask.outcomes.count(outcome => outcome is :misfit(:done))
   slits = made.mask.slit_count()
   stars = made.mask.holes.size - slits
   choice = "{degrees(made.rotation)}: {slits} of {targets.with_noun("target", "targets")}, "
     + "total priority {made.mask.total()}, {stars.with_noun("alignment star", "alignment stars")}"
-  shown = number else return "Rotation {choice}"
-  "Mask {shown}, rotation {choice}{if made.is_best() { "" } else { " (crowded)" }}"
+  match kind {
+    :single => Headline { words: "Rotation {choice}", may_shrink: false }
+    // This line is longer, and "(crowded)" has to stay in view.
+    :in_set(number) => Headline {
+      words: "Mask {number}, rotation {choice}{if made.is_best() { "" } else { " (crowded)" }}",
+      may_shrink: true,
+    }
+  }
 }
 
-pub fn of_mask(field: Field, made: Plan, number: Int? = none) -> Text {
+// The headline, and a line on whether a better mask may exist.
+pub fn of_mask(made: Plan, title: Headline) -> Text {
   tried = made.trials.size.with_noun("rotation", "rotations")
   certainty = if made.is_best() {
     "No mask at the {tried} tried has a higher total."
@@ -25,13 +37,13 @@ pub fn of_mask(field: Field, made: Plan, number: Int? = none) -> Text {
     "This is the best found at the {tried} tried. The field was too crowded to rule out a better one."
   }
 
-  "{headline(field, made, number)}\n{certainty}\n"
+  "{title.words}\n{certainty}\n"
 }
 
 pub fn of_set(set: MaskSet) -> Text {
   var text = ""
   for at, made in set.plans {
-    text.add("{headline(set.field_before(at), made, mask_number(at))}\n")
+    text.add("{headline(set.field_before(at), made, :in_set(mask_number(at))).words}\n")
   }
 
   text

@@ -7,7 +7,7 @@ import ./mask { Outcome, Unusable }
 import ./notation { degrees, dimensions, hole_number, mask_number, mm }
 import ./plan { Field, Plan, Trial }
 import ./sky { Rotation }
-import ./summary
+import ./summary { Headline }
 
 // The entries are listed in two tables, whose first three headings differ.
 table Group | number: Str | entry: Str | rank: Str {
@@ -25,9 +25,9 @@ table Measure | heading: Str {
   bottom      | "bottom mm"
 }
 
-pub fn full_text(field: Field, made: Plan, number: Int? = none) -> Text {
+pub fn full_text(field: Field, made: Plan, title: Headline) -> Text {
   sections = [
-    summary.of_mask(field, made, number),
+    summary.of_mask(made, title),
     setup_table(field, made.extension),
     entry_table(field, made, :targets),
     entry_table(field, made, :stars),

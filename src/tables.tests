@@ -3,6 +3,10 @@ import ./catalog { Entry }
 import ./extension
 import ./samples { entry, toy_field }
 
+fn table_of(field: Field, made: Plan) -> Text {
+  full_text(field, made, summary.headline(field, made, :single))
+}
+
 test "the whole table, with every reason for leaving something out" {
   field = toy_field([
     entry("low", :target(3), 0, -10),
@@ -14,7 +18,7 @@ test "the whole table, with every reason for leaving something out" {
     entry("guide", :required_star, 45, 30),
     entry("spare", :spare_star, 5, -10),
   ])
-  expect full_text(field, plan.make(field, [0, 90])) == """
+  expect table_of(field, plan.make(field, [0, 90])) == """
     Rotation 0°: 2 of 6 targets, total priority 6, 1 alignment star
     No mask at the 2 rotations tried has a higher total.
 
@@ -54,7 +58,7 @@ test "a lengthened mask's table has the amount asked for, and the ends that each
     entry("guide", :required_star, 35, 22),
     entry("spare", :spare_star, 5, -10),
   ])
-  expect full_text(field, extension.apply(field.instrument, plan.make(field, [0]), 4)) == """
+  expect table_of(field, extension.apply(field.instrument, plan.make(field, [0]), 4)) == """
     Rotation 0°: 2 of 4 targets, total priority 6, 1 alignment star
     No mask at the 1 rotation tried has a higher total.
 
@@ -94,7 +98,7 @@ test "a target that's done is listed with its masks, and isn't counted as waitin
   field = first.after([one, plan.make(first.after([one]), [0])])
 
   made = plan.make(field, [0])
-  expect summary.headline(field, made)
+  expect summary.headline(field, made, :single).words
     == "Rotation 0°: 1 of 2 targets, total priority 2, 0 alignment stars"
   expect entry_table(field, made, :targets) == """
     Slit  Target  Priority         RA        Dec   x mm   y mm  Left out because
@@ -109,7 +113,7 @@ test "a target that's done is listed with its masks, and isn't counted as waitin
 test "a total that may not be the best says so" {
   field = toy_field([entry("a", :target(1), 0, 0)])
   trial = Trial { rotation: 0, verdict: :usable(plan.Score { total: 1, slits: 1, is_best: false }) }
-  text = full_text(field, Plan { ..plan.make(field, [0]), trials: [trial] })
+  text = table_of(field, Plan { ..plan.make(field, [0]), trials: [trial] })
   expect text.contains("too crowded to rule out a better one")
   expect text.contains("chosen; crowded, so a higher total may exist")
 }
