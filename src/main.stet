@@ -6,17 +6,12 @@ import file_details
 import io
 import system
 import ./catalog { BadList, Entry }
-import ./extension
-import ./geometry { Length }
 import ./index
-import ./mask_set { most_masks }
-import ./notation
 import ./options { Options }
-import ./plan { Field, Plan }
-import ./plate
-import ./preview
+import ./output { Sheets }
+import ./plan { Field }
+import ./sheet_names
 import ./sky
-import ./summary { MaskKind }
 import ./tables
 
 // Files are only changed by `save`, which runs at most once, and only after a mask has been made.
@@ -25,26 +20,6 @@ claim before save(_, _, _, _) { plan.make returned _ and not save called }
 
 // The ways that a run can fail. Each one holds the message for the user.
 type Failure = no_mask(Text) | bad_input(Text) | not_saved(Text)
-
-data Sheet { name: Text, text: Text }
-
-// What a run saves, in order, and what it prints afterward.
-data Output { sheets: List<Sheet>, printed: Text }
-
-const index_name = "index.csv"
-
-fn mask_sheet_names(kind: MaskKind) -> [Text; 3] {
-  suffix: Text = if kind is :in_set(number) { "-{number}" } else { "" }
-  ["table{suffix}.txt", "stripes{suffix}.svg", "plate{suffix}.svg"]
-}
-
-// Every name that any run might have saved under.
-fn all_sheet_names() -> List<Text> {
-  var names: List<Text> = [index_name]
-  names.extend(mask_sheet_names(:single))
-  for number in 1..=most_masks { names.extend(mask_sheet_names(:in_set(number))) }
-  names
-}
 
 fn read_list(path: Path, name: Str, parse: fn(Str) -> List<Entry> fails BadList) -> List<Entry> {
   text = io.read_text(path) catch e { fail Failure.bad_input("{e.unquoted()}") }
@@ -75,7 +50,7 @@ fn folder_path(out: cli.File) -> Path {
 
 // Whether something that isn't a sheet has the index's name. Even a broken link or a folder counts.
 fn has_other_index(folder: Path) -> Bool {
-  path: Path = "{folder}/{index_name}"
+  path: Path = "{folder}/{sheet_names.index}"
   if file_details.metadata(path, follow: false) is none { return false }
   if io.stat(path)?.kind != :file { return true }
   start = io.open(path).read_exact(0, index.heading.size) else return true
@@ -84,19 +59,19 @@ fn has_other_index(folder: Path) -> Bool {
 
 // The old sheets all go before any new one is written, and runs take turns. So whatever goes wrong,
 // nobody finds one run's plate beside another's table.
-fn save(sheets: [Sheet], folder: Path, targets: Path, stars: Path) {
+fn save(sheets: Sheets, folder: Path, targets: Path, stars: Path) {
   claim before has_other_index(_) { io.lock returned _ }
   claim before io.remove(_, _) { has_other_index returned _ and not io.save called }
   claim before io.save(_, _, _) { io.sync returned _ }
 
   io.make_folders(folder)
   _lock = io.lock("{folder}/")
-  var names = all_sheet_names()
+  var names = [sheet_names.index] + sheet_names.of_any_mask()
   for name in names {
     path: Path = "{folder}/{name}"
     if io.is_same_file(path, targets) or io.is_same_file(path, stars) {
       fail Failure.bad_input(
-        if sheets.any(sheet => sheet.name == name) {
+        if sheets.has(name) {
           "saving {name} in --out would replace one of the lists"
         } else {
           "clearing {name} from --out would remove one of the lists"
@@ -106,63 +81,40 @@ fn save(sheets: [Sheet], folder: Path, targets: Path, stars: Path) {
   }
 
   if has_other_index(folder) {
-    if sheets.any(sheet => sheet.name == index_name) {
+    if sheets.index is not none {
       fail Failure.bad_input(
-        "{index_name} in --out isn't a sheet, and saving a set would replace it"
+        "{sheet_names.index} in --out isn't a sheet, and saving a set would replace it"
       )
     }
 
-    names.retain(name => name != index_name)
+    names.retain(name => name != sheet_names.index)
   }
 
   // The index is gone for good before any sheet that it names. The rest share one sync.
-  for name in names { io.remove("{folder}/{name}", durable: name == index_name) }
+  for name in names {
+    io.remove("{folder}/{name}", durable: name == sheet_names.index)
+  }
+
   io.sync(folder)
-  for sheet in sheets { io.save("{folder}/{sheet.name}", sheet.text) }
-}
-
-fn mask_sheets(field: Field, made: Plan, kind: MaskKind) -> List<Sheet> {
-  title = summary.headline(field, made, kind)
-  [table_name, preview_name, plate_name] = mask_sheet_names(kind)
-  [
-    Sheet { name: table_name, text: tables.full_text(field, made, title) },
-    Sheet { name: preview_name, text: preview.draw(field, made, title) },
-    Sheet { name: plate_name, text: plate.draw(field, made, title) },
-  ]
-}
-
-fn make_output(field: Field, given: Options, amount: Length?) -> Output {
-  most = given.masks else {
-    made = extension.apply(field.instrument, plan.make(field, given.angles()), amount)
-    printed = summary.of_mask(made, summary.headline(field, made, :single))
-      + summary.of_extension(field, [made])
-    return Output { sheets: mask_sheets(field, made, :single), printed }
-  }
-
-  set = mask_set.make(field, given.angles(), most)
-  plans = set.plans.map(made => extension.apply(field.instrument, made, amount))
-  var sheets = List<Sheet>()
-  for at, made in plans {
-    sheets.append(mask_sheets(set.field_before(at), made, :in_set(notation.mask_number(at))))
-  }
+  for sheet in sheets.of_masks { io.save("{folder}/{sheet.name}", sheet.text) }
 
   // The index comes last, so that it's never there without the sheets that it names.
-  sheets.push(Sheet { name: index_name, text: index.text(set) })
-  Output { sheets, printed: summary.of_set(set) + summary.of_extension(field, plans) }
+  if sheets.index is some(text) { io.save("{folder}/{sheet_names.index}", text) }
 }
 
 fn run(given: Options) {
   amount = given.extension() catch bad { fail Failure.bad_input(bad.message) }
   field = read_field(given)
-  Output { sheets, printed } = make_output(field, given, amount) catch refusal {
+  made = output.make(field, given.angles(), given.masks, amount) catch refusal {
     fail Failure.no_mask(tables.rotation_table(field, refusal.trials, none))
   }
 
-  save(sheets, folder_path(given.out), given.targets.path(), given.stars.path()) catch io.Error(e) {
+  folder = folder_path(given.out)
+  save(made.sheets, folder, given.targets.path(), given.stars.path()) catch io.Error(e) {
     fail Failure.not_saved("the sheets weren't all saved: {e.unquoted()}")
   }
 
-  for line in printed.lines() { Console.print(line) }
+  for line in made.printed.lines() { Console.print(line) }
 }
 
 fn report_error(exit_code: u8, message: Str) -> u8 {

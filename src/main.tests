@@ -225,9 +225,9 @@ test "a single mask ignores visits, and turns to fit a target of priority 0" wit
 test "a set's first sheets are a single mask's, apart from their heading" with scenarios {
   with_tool(() => {
     expect run_command(usual).exit_code == 0
-    single = sheet_names.map(name => saved(name).replace("Rotation 10°:", "Mask 1, rotation 10°:"))
+    single = plain_sheets.map(name => saved(name).replace("Rotation 10°:", "Mask 1, rotation 10°:"))
     expect run_command("{usual} --masks 1").exit_code == 0
-    expect sheet_names.map(name => saved(name.replace(".", "-1."))) == single
+    expect plain_sheets.map(name => saved(name.replace(".", "-1."))) == single
   })
 }
 
@@ -354,7 +354,7 @@ fn expect_mask(target_list: Str, options: Str, headline: Str, tried: Str = "1 ro
     "{headline}, 0 alignment stars",
     "No mask at the {tried} tried has a higher total.",
   ])
-  expect sheets_left().map(sheet => sheet.0) == sheet_names
+  expect sheets_left().map(sheet => sheet.0) == plain_sheets
 }
 
 test "columns may come in any order, and places in hours and minutes" with scenarios {
@@ -438,10 +438,10 @@ test "ditto marks refuse either list, unless they're quoted" with scenarios {
   })
 }
 
-const sheet_names: List<Text> = ["table.txt", "stripes.svg", "plate.svg"]
+const plain_sheets: List<Text> = ["table.txt", "stripes.svg", "plate.svg"]
 const index_heading = "name,priority,visits,slits,status"
 
-fn folder_contents() -> List<Text?> { sheet_names.map(name => read_file("mask/{name}")) }
+fn folder_contents() -> List<Text?> { plain_sheets.map(name => read_file("mask/{name}")) }
 
 test "--out mask/. saves a set, and saves it again" with scenarios {
   with_tool(() => {
@@ -473,7 +473,7 @@ test "however the folder is spelled, a run saves the same sheets and spares its 
 }
 
 test "neither list is ever overwritten, and the other sheets stay too" with scenarios {
-  name = sheet_names[each(0..3)]
+  name = plain_sheets[each(0..3)]
   (list, text) = each(("targets.csv", targets), ("stars.csv", stars))
   with_tool(() => {
     expect run_command(usual).exit_code == 0
@@ -585,7 +585,7 @@ const short_set = "{usual} --rotations 90 --masks 2"
 
 // The sheets that are in the folder, each with its name.
 fn sheets_left() -> List<(Text, Text)> {
-  names = sheet_names.flat_map(name => [name, name.replace(".", "-1."), name.replace(".", "-2.")])
+  names = plain_sheets.flat_map(name => [name, name.replace(".", "-1."), name.replace(".", "-2.")])
   (names + ["index.csv"]).filter_map(name => (name, try read_file("mask/{name}")))
 }
 
@@ -631,8 +631,12 @@ test "a set and a single mask at once act as if one ran after the other" with sc
 }
 
 // Saves sheets that all have this text, and returns whether that worked.
-fn try_to_save(text: Str, names: [Text] = sheet_names) -> Bool {
-  sheets = names.map(name => Sheet { name, text })
+fn try_to_save(text: Str, names: [Text] = plain_sheets) -> Bool {
+  sheets = Sheets {
+    of_masks: names.filter(name => name != "index.csv").map(name => output.Sheet { name, text }),
+    index: if names.has("index.csv") { text } else { none },
+  }
+
   save(sheets, "mask", "targets.csv", "stars.csv") catch _ { return false }
   true
 }
@@ -646,7 +650,7 @@ test "a power cut or a failing disk never mixes two masks' sheets"
   is_saved = try_to_save("new")
   if is_power_cut { Disk.restart(each(0..6)) }
 
-  left = sheet_names.filter_map(name => Fs.files.get("mask/{name}").map(it => it.utf8_lossy()))
+  left = plain_sheets.filter_map(name => Fs.files.get("mask/{name}").map(it => it.utf8_lossy()))
   expect left.all(text => text == "old") or left.all(text => text == "new")
   if is_saved { expect left == ["new", "new", "new"] }
 }

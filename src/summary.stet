@@ -1,8 +1,7 @@
 // The lines that a run prints. A mask's own lines also head its sheets.
-import ./extension
 import ./geometry { millimeters }
 import ./mask_set { MaskSet }
-import ./notation { degrees, mask_number }
+import ./notation { degrees }
 import ./plan { Field, Plan }
 
 // A run makes either a single mask or a set, whose masks are numbered.
@@ -40,21 +39,14 @@ pub fn of_mask(made: Plan, title: Headline) -> Text {
   "{title.words}\n{certainty}\n"
 }
 
+// The line that follows the headlines of a set's masks.
 pub fn of_set(set: MaskSet) -> Text {
-  var text = ""
-  for at, made in set.plans {
-    text.add("{headline(set.field_before(at), made, :in_set(mask_number(at))).words}\n")
-  }
-
-  text
-    + "Masks: {set.plans.size}. Done: {set.count(:done)}. "
+  "Masks: {set.plans.size}. Done: {set.count(:done)}. "
     + "Need another mask: {set.count(:needs_another_mask)}. "
     + "Fit at no rotation: {set.count(:fits_at_no_rotation)}.\n"
 }
 
-// The last line that a run prints, or nothing if it didn't lengthen its slits.
-pub fn of_extension(field: Field, plans: [Plan]) -> Text {
-  if plans.all(made => made.extension is none) { return "" }
-  added = plans.sum(made => extension.length_added(field.instrument, made))
-  "Slit length added: {millimeters(added).text()} mm.\n"
+// The last line of a run that lengthened its slits.
+pub fn of_extension(microns_added: Int) -> Text {
+  "Slit length added: {millimeters(microns_added).text()} mm.\n"
 }
