@@ -1,6 +1,8 @@
 // slitmask TARGETS STARS --scale ARCSEC_PER_MM --stripe MM --out FOLDER [OPTIONS]
 //
 // Reads the two lists, plans the masks and saves the sheets. No other module touches a file.
+part folder
+
 import cli
 import file_details
 import io
@@ -39,67 +41,6 @@ fn read_field(given: Options) -> Field {
     pointing: sky.Pointing { center, scale: given.scale },
     entries: targets + stars,
   }
-}
-
-// Nothing can be joined to a Path that ends in /., so such an argument gets a slash first.
-fn folder_path(out: cli.File) -> Path {
-  if not out.text().ends_with("/.") { return out.path() }
-  with_slash: system.Setting = "{out.setting()}/"
-  "{with_slash}"
-}
-
-// Whether something that isn't a sheet has the index's name. Even a broken link or a folder counts.
-fn has_other_index(folder: Path) -> Bool {
-  path: Path = "{folder}/{sheet_names.index}"
-  if file_details.metadata(path, follow: false) is none { return false }
-  if io.stat(path)?.kind != :file { return true }
-  start = io.open(path).read_exact(0, index.heading.size) else return true
-  start != index.heading.bytes
-}
-
-// The old sheets all go before any new one is written, and runs take turns. So whatever goes wrong,
-// nobody finds one run's plate beside another's table.
-fn save(sheets: Sheets, folder: Path, targets: Path, stars: Path) {
-  claim before has_other_index(_) { io.lock returned _ }
-  claim before io.remove(_, _) { has_other_index returned _ and not io.save called }
-  claim before io.save(_, _, _) { io.sync returned _ }
-
-  io.make_folders(folder)
-  _lock = io.lock("{folder}/")
-  var names = [sheet_names.index] + sheet_names.of_any_mask()
-  for name in names {
-    path: Path = "{folder}/{name}"
-    if io.is_same_file(path, targets) or io.is_same_file(path, stars) {
-      fail Failure.bad_input(
-        if sheets.has(name) {
-          "saving {name} in --out would replace one of the lists"
-        } else {
-          "clearing {name} from --out would remove one of the lists"
-        }
-      )
-    }
-  }
-
-  if has_other_index(folder) {
-    if sheets.index is not none {
-      fail Failure.bad_input(
-        "{sheet_names.index} in --out isn't a sheet, and saving a set would replace it"
-      )
-    }
-
-    names.retain(name => name != sheet_names.index)
-  }
-
-  // The index is gone for good before any sheet that it names. The rest share one sync.
-  for name in names {
-    io.remove("{folder}/{name}", durable: name == sheet_names.index)
-  }
-
-  io.sync(folder)
-  for sheet in sheets.of_masks { io.save("{folder}/{sheet.name}", sheet.text) }
-
-  // The index comes last, so that it's never there without the sheets that it names.
-  if sheets.index is some(text) { io.save("{folder}/{sheet_names.index}", text) }
 }
 
 fn run(given: Options) {
