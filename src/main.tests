@@ -1,24 +1,67 @@
-// These tests run the real main on a simulated machine.
-import file_details
-import system { FakeDisk }
-import server/scenarios { CommandResult, check_concurrent, read_file, run_command, write_file }
+// These tests run the real main on a simulated machine. In order, they're about a single mask, runs
+// that are refused, sets and --extend. folder.tests has those about saving, and shares these
+// helpers.
+import server/scenarios { CommandResult, read_file, run_command, write_file }
 
-// At 3.6 arcseconds per millimeter, 0.001 degrees is 1 mm. The targets lie in a row from east to
-// west.
+// At 3.6 arcseconds per millimeter, 0.001 degrees is 1 mm. An option that's added to these replaces
+// one of the same name.
+const usual = "targets.csv stars.csv --scale 3.6 --stripe 90 --out mask"
+
+// The lists that each test starts with. The targets lie in a row from east to west.
 const targets = "name,ra,dec,priority\neast,10.02,0,1\nmiddle,10,0,2\nwest,9.98,0,4\n"
 const stars = "name,ra,dec\nguide,10.05,0.06\n"
-const usual = "targets.csv stars.csv --scale 3.6 --stripe 100 --out mask"
+
+// The other lists lie around 180,0.
+const upright = "--center 180,0 --rotations 0"
+const two_in_a_column = "name,ra,dec,priority\nA,180,0,5\nB,180,0.010,4\n"
+const three_in_a_column = "name,ra,dec,priority\nA,180,0,5\nB,180,0.020,3\nC,180,-0.020,2\n"
+const three_in_a_row = "name,ra,dec,priority\nA,180.020,0,1\nB,180,0,2\nC,179.980,0,4\n"
+
+const four =
+  "name,ra,dec,priority\nA,180.000,0,5\nB,180.010,0,3\nC,179.990,0,2\nD,180.000,0.020,1\n"
+
+const no_stars = "name,ra,dec,required\n"
+const one_star = "{no_stars}S1,180.040,0.040,yes\n"
+const low_star = "{no_stars}S1,180.040,-0.040,yes\n"
+
+const none_higher = "No mask at the 1 rotation tried has a higher total."
+const plain_sheets: List<Text> = ["table.txt", "stripes.svg", "plate.svg"]
 
 fn with_tool(scene: fn()) {
   files = [("targets.csv", targets), ("stars.csv", stars)]
   scenarios.run(main, autostart: false, files: files.map(x => (x.0, x.1.bytes)), scene)
 }
 
-fn saved(name: Str) -> Text { read_file("mask/{name}") else panic("{name} wasn't saved") }
+// Replaces both lists, and runs the usual command with these options added.
+fn run_on(target_list: Str, star_list: Str, options: Str) -> CommandResult {
+  write_file("targets.csv", target_list)
+  write_file("stars.csv", star_list)
+  run_command("{usual} {options}")
+}
+
+fn printed(lines: [Text]) -> CommandResult { CommandResult { stdout: "{lines.join("\n")}\n" } }
 
 fn refused(message: Str) -> CommandResult {
   CommandResult { exit_code: 2, stderr: "slitmask: {message}\n" }
 }
+
+fn saved(name: Str) -> Text { read_file("mask/{name}") else panic("{name} wasn't saved") }
+
+// The sheets that are in the folder, each with its name.
+fn sheets_left() -> List<(Text, Text)> {
+  names = plain_sheets.flat_map(name => [name, name.replace(".", "-1."), name.replace(".", "-2.")])
+  (names + ["index.csv"]).filter_map(name => (name, try read_file("mask/{name}")))
+}
+
+// Runs a single mask with no stars, and expects these lines and the three plain sheets.
+fn expect_mask(target_list: Str, options: Str, headline: Str, tried: Str = "1 rotation") {
+  certainty = "No mask at the {tried} tried has a higher total."
+  expect run_on(target_list, "name,ra,dec\n", options)
+    == printed(["{headline}, 0 alignment stars", certainty])
+  expect sheets_left().map(sheet => sheet.0) == plain_sheets
+}
+
+// A single mask
 
 test "turns the plate until the whole row fits, and saves the table" with scenarios {
   with_tool(() => {
@@ -28,6 +71,68 @@ test "turns the plate until the whole row fits, and saves the table" with scenar
     expect saved("table.txt").starts_with(stdout)
     expect saved("table.txt")
       .contains("1  east           1  10.020000  0.000000  -19.696   3.473\n")
+  })
+}
+
+test "36 rotations are tried, or else each of those listed once" with scenarios {
+  with_tool(() => {
+    all_fit = "3 of 3 targets, total priority 7"
+    expect_mask(three_in_a_row, "", "Rotation 10°: {all_fit}", "36 rotations")
+    listed = "--center 180,0 --rotations -90:90:45,270,360"
+    expect_mask(three_in_a_row, listed, "Rotation -90°: {all_fit}", "5 rotations")
+  })
+}
+
+test "a single mask ignores visits, and turns to fit a target of priority 0" with scenarios {
+  with_tool(() => {
+    one = "name,ra,dec,priority,visits\nZ,180.070,0,0,many\n"
+    expect run_on(one, no_stars, "--rotations 0,90,270 --center 180,0") == printed([
+      "Rotation 90°: 1 of 1 target, total priority 0, 0 alignment stars",
+      "No mask at the 3 rotations tried has a higher total.",
+    ])
+  })
+}
+
+test "columns may come in any order, and places in hours and minutes" with scenarios {
+  with_tool(() => {
+    list = "Priority,Dec,RA,Name\n5,+00:00:36,12:00:00,A\n4,-00:00:36,12:00:00,B\n"
+    options = "--center 12:00:00,00:00:00 --rotations 0"
+    expect_mask(list, options, "Rotation 0°: 2 of 2 targets, total priority 9")
+  })
+}
+
+test "each option reaches the instrument" with scenarios {
+  with_tool(() => {
+    sizes = "--plate 200x180 --margin 2 --detector 300x170 --slit-length 18 --slit-width 1.8"
+    rest = "--star-box 7.2 --gap 1.5 --center 00:40:00,-00:00:36 --rotations -20"
+    expect run_command("{usual} {sizes} {rest}").stdout.starts_with("Rotation -20°: 3 of 3")
+    expect saved("table.txt").contains("""
+      Center      10.000000,-0.010000 (RA,Dec in degrees)
+      Scale       3.6 arcsec/mm
+      Plate       200 x 180 mm, with a margin of 2 mm
+      Detector    300 x 170 mm
+      Slits       0.5 x 5 mm
+      Star holes  2 mm square
+      Stripes     90 mm long, at least 1.5 mm apart
+      """)
+  })
+}
+
+test "stripes may be exactly the gap apart, and no closer" with scenarios {
+  with_tool(() => {
+    list = "name,ra,dec,priority\nA,180,0.0015,3\nB,180,0,5\nC,180,-0.0015,3\n"
+    options = "{upright} --slit-length 7.2"
+    expect_mask(list, "{options} --gap 1", "Rotation 0°: 2 of 3 targets, total priority 6")
+    expect_mask(list, "{options} --gap 1.001", "Rotation 0°: 1 of 3 targets, total priority 5")
+  })
+}
+
+test "the margin and the detector's edge keep targets out" with scenarios {
+  with_tool(() => {
+    list = "name,ra,dec,priority\nA,180,0,1\nB,180.015,0.010,2\nC,179.984,-0.010,4\n"
+      + "D,180,0.039,8\nE,180,-0.038,16\n"
+    options = "{upright} --plate 100x100 --margin 10 --detector 120x200"
+    expect_mask(list, options, "Rotation 0°: 3 of 5 targets, total priority 19")
   })
 }
 
@@ -65,22 +170,7 @@ test "in a dense field, the stripes are drawn over the dots of those left out" w
   })
 }
 
-test "each option reaches the instrument" with scenarios {
-  with_tool(() => {
-    sizes = "--plate 200x180 --margin 2 --detector 300x170 --slit-length 18 --slit-width 1.8"
-    rest = "--star-box 7.2 --gap 1.5 --center 00:40:00,-00:00:36 --rotations -20"
-    expect run_command("{usual} {sizes} {rest}").stdout.starts_with("Rotation -20°: 3 of 3")
-    expect saved("table.txt").contains("""
-      Center      10.000000,-0.010000 (RA,Dec in degrees)
-      Scale       3.6 arcsec/mm
-      Plate       200 x 180 mm, with a margin of 2 mm
-      Detector    300 x 170 mm
-      Slits       0.5 x 5 mm
-      Star holes  2 mm square
-      Stripes     100 mm long, at least 1.5 mm apart
-      """)
-  })
-}
+// Runs that are refused
 
 test "if no rotation suits the required stars, it says why and saves nothing" with scenarios {
   with_tool(() => {
@@ -94,6 +184,14 @@ test "if no rotation suits the required stars, it says why and saves nothing" wi
       """
     expect run_command("{usual} --rotations 0,40") == CommandResult { exit_code: 1, stderr }
     expect read_file("mask/table.txt") is none
+  })
+}
+
+test "stars are required by default, so two that clash refuse the run" with scenarios {
+  with_tool(() => {
+    result = run_on(three_in_a_row, "name,ra,dec\nS1,180.040,0.040\nS2,179.970,0.040\n", upright)
+    expect result.exit_code == 1 and result.stdout.is_empty()
+    expect result.stderr.contains("S1 and S2") and sheets_left().is_empty()
   })
 }
 
@@ -118,23 +216,39 @@ test "bad options and lists are refused" with scenarios {
   })
 }
 
-// Runs a set on these lists, at 1 mm for each 0.001 degrees.
-fn run_set(target_list: Str, star_list: Str, options: Str) -> CommandResult {
-  write_file("targets.csv", target_list)
-  write_file("stars.csv", "name,ra,dec,required\n{star_list}")
-  run_command("targets.csv stars.csv --scale 3.6 --stripe 90 --out mask {options}")
+test "a name that's used twice refuses the run, even if it begins with #" with scenarios {
+  with_tool(() => {
+    list = "name,ra,dec,priority\n#A,180,0,5\nB,180,0.010,4\n#A,180,0.020,1\n"
+    expect run_on(list, no_stars, upright)
+      == refused("targets.csv: line 4: #A is already on line 2")
+    expect sheets_left().is_empty()
+  })
 }
 
-fn printed(lines: [Text]) -> CommandResult { CommandResult { stdout: "{lines.join("\n")}\n" } }
+test "ditto marks refuse either list, unless they're quoted" with scenarios {
+  stray_quote = "a cell can't span lines, so look for a stray quote"
+  dittoed = "name,ra,dec,priority,notes\nA,180,0,5,\"spiral, barred\"\n"
+    + "B,180,0.010,4,DITTO\nC,180,0.020,9,DITTO\nD,180,0.030,1,faint\n"
+  with_tool(() => {
+    expect run_on(dittoed.replace("DITTO", `"`), low_star, upright)
+      == refused("targets.csv: line 3: {stray_quote}")
 
-const one_star = "S1,180.040,0.040,yes\n"
+    dittoed_stars =
+      "name,ra,dec,notes\nS1,180.040,-0.040,bright\nS2,179.960,-0.050,\"\nS3,180,-0.060,\"\n"
+    expect run_on(two_in_a_column, dittoed_stars, upright)
+      == refused("stars.csv: line 3: {stray_quote}")
+    expect read_file("mask/table.txt") is none
 
-const four =
-  "name,ra,dec,priority\nA,180.000,0,5\nB,180.010,0,3\nC,179.990,0,2\nD,180.000,0.020,1\n"
+    expect run_on(dittoed.replace("DITTO", `""""`), low_star, upright)
+      == printed(["Rotation 0°: 4 of 4 targets, total priority 19, 1 alignment star", none_higher])
+  })
+}
+
+// Sets
 
 test "a set ends when every target is done" with scenarios {
   with_tool(() => {
-    expect run_set(four, one_star, "--rotations 0 --center 180,0 --masks 5") == printed([
+    expect run_on(four, one_star, "{upright} --masks 5") == printed([
       "Mask 1, rotation 0°: 2 of 4 targets, total priority 6, 1 alignment star",
       "Mask 2, rotation 0°: 1 of 2 targets, total priority 3, 1 alignment star",
       "Mask 3, rotation 0°: 1 of 1 target, total priority 2, 1 alignment star",
@@ -148,7 +262,7 @@ test "a set that's cut short tells those that need a mask from those that can't 
     with scenarios {
   with_tool(() => {
     six = "{four}E,180.000,0.200,9\nF,180.020,0.040,9\n"
-    expect run_set(six, one_star, "--rotations 0,180 --center 180,0 --masks 2") == printed([
+    expect run_on(six, one_star, "--rotations 0,180 --center 180,0 --masks 2") == printed([
       "Mask 1, rotation 0°: 2 of 6 targets, total priority 6, 1 alignment star",
       "Mask 2, rotation 0°: 1 of 4 targets, total priority 3, 1 alignment star",
       "Masks: 2. Done: 3. Need another mask: 1. Fit at no rotation: 2.",
@@ -167,7 +281,7 @@ test "each mask has its own rotation and spare stars, and its line heads its she
       "Masks: 2. Done: 5. Need another mask: 0. Fit at no rotation: 0.",
     ]
     two_stars = "{one_star}S2,179.970,0.020,no\n"
-    expect run_set(cross, two_stars, "--rotations 0,90 --center 180,0 --masks 3") == printed(lines)
+    expect run_on(cross, two_stars, "--rotations 0,90 --center 180,0 --masks 3") == printed(lines)
     for number in 1..=2 {
       line = lines[number - 1]
       expect saved("table-{number}.txt").starts_with("{line}\n")
@@ -177,12 +291,11 @@ test "each mask has its own rotation and spare stars, and its line heads its she
   })
 }
 
-const revisited = "name,ra,dec,priority,visits\n"
-  + "A,180.000,0,5,2\nB,180.010,0,3,\nD,180.000,0.020,1,4\nG,180.000,-0.020,7,1\n"
-
 test "a target waits until it has as many slits as visits" with scenarios {
   with_tool(() => {
-    expect run_set(revisited, one_star, "--rotations 0 --center 180,0 --masks 3") == printed([
+    revisited = "name,ra,dec,priority,visits\n"
+      + "A,180.000,0,5,2\nB,180.010,0,3,\nD,180.000,0.020,1,4\nG,180.000,-0.020,7,1\n"
+    expect run_on(revisited, one_star, "{upright} --masks 3") == printed([
       "Mask 1, rotation 0°: 3 of 4 targets, total priority 13, 1 alignment star",
       "Mask 2, rotation 0°: 2 of 3 targets, total priority 6, 1 alignment star",
       "Mask 3, rotation 0°: 2 of 2 targets, total priority 4, 1 alignment star",
@@ -204,20 +317,10 @@ test "the center stays that of the whole list, and priority 0 still gets a mask"
   with_tool(() => {
     column = "name,ra,dec,priority\nA,180,-0.020,4\nB,180,-0.010,4\nC,180,0,4\nZ,180.070,0.020,0\n"
       + "D,180,0.030,4\nE,180,0.200,9\nF,180,0.210,9\n"
-    expect run_set(column, "", "--rotations 0,90 --masks 20") == printed([
+    expect run_on(column, no_stars, "--rotations 0,90 --masks 20") == printed([
       "Mask 1, rotation 0°: 4 of 7 targets, total priority 16, 0 alignment stars",
       "Mask 2, rotation 90°: 1 of 3 targets, total priority 0, 0 alignment stars",
       "Masks: 2. Done: 5. Need another mask: 0. Fit at no rotation: 2.",
-    ])
-  })
-}
-
-test "a single mask ignores visits, and turns to fit a target of priority 0" with scenarios {
-  with_tool(() => {
-    one = "name,ra,dec,priority,visits\nZ,180.070,0,0,many\n"
-    expect run_set(one, "", "--rotations 0,90,270 --center 180,0") == printed([
-      "Rotation 90°: 1 of 1 target, total priority 0, 0 alignment stars",
-      "No mask at the 3 rotations tried has a higher total.",
     ])
   })
 }
@@ -234,28 +337,26 @@ test "a set's first sheets are a single mask's, apart from their heading" with s
 test "a set is refused for bad visits, a bad count or stars that don't fit" with scenarios {
   with_tool(() => {
     never_wanted = "name,ra,dec,priority,visits\nA,180,0,5,2\nB,180.010,0,3,0\n"
-    expect run_set(never_wanted, one_star, "--rotations 0 --center 180,0 --masks 2")
+    expect run_on(never_wanted, one_star, "{upright} --masks 2")
       == refused("targets.csv: line 3: visits must be from 1 to 20")
     for bad in ["21", "0", "-1", "1.5", "all"] {
-      result = run_set(four, one_star, "--rotations 0 --center 180,0 --masks {bad}")
+      result = run_on(four, one_star, "{upright} --masks {bad}")
       expect result.exit_code == 2
         and result.stdout.is_empty()
         and result.stderr.contains("--masks")
     }
 
-    single = run_set(four, one_star, "--center 20,0")
-    expect single.exit_code == 1 and run_set(four, one_star, "--center 20,0 --masks 2") == single
+    single = run_on(four, one_star, "--center 20,0")
+    expect single.exit_code == 1 and run_on(four, one_star, "--center 20,0 --masks 2") == single
     expect read_file("mask/table-1.txt") is none
   })
 }
 
-const three_in_a_column = "name,ra,dec,priority\nA,180,0,5\nB,180,0.020,3\nC,180,-0.020,2\n"
-const upright = "--center 180,0 --rotations 0"
-const none_higher = "No mask at the 1 rotation tried has a higher total."
+// Longer slits
 
 test "--extend lengthens the slits on every sheet, and prints the sum" with scenarios {
   with_tool(() => {
-    expect run_set(three_in_a_column, one_star, "{upright} --extend 3.6") == printed([
+    expect run_on(three_in_a_column, one_star, "{upright} --extend 3.6") == printed([
       "Rotation 0°: 3 of 3 targets, total priority 10, 1 alignment star",
       none_higher,
       "Slit length added: 6.000 mm.",
@@ -271,13 +372,13 @@ test "--extend lengthens the slits on every sheet, and prints the sum" with scen
 test "the amount is rounded for each end, and only slits count toward the sum" with scenarios {
   with_tool(() => {
     list = "name,ra,dec,priority\nA,180,0,5\nB,180.010,0,3\nC,180,-0.020,0\nE,180,0.200,9\n"
-    expect run_set(list, "{one_star}S2,179.970,-0.040,no\n", "{upright} --extend 2") == printed([
+    expect run_on(list, "{one_star}S2,179.970,-0.040,no\n", "{upright} --extend 2") == printed([
       "Rotation 0°: 2 of 4 targets, total priority 5, 2 alignment stars",
       none_higher,
       "Slit length added: 2.224 mm.",
     ])
     far = "name,ra,dec,priority\nE,180,0.200,9\n"
-    expect run_set(far, one_star, "{upright} --extend 3.6") == printed([
+    expect run_on(far, one_star, "{upright} --extend 3.6") == printed([
       "Rotation 0°: 0 of 1 target, total priority 0, 1 alignment star",
       none_higher,
       "Slit length added: 0.000 mm.",
@@ -288,7 +389,7 @@ test "the amount is rounded for each end, and only slits count toward the sum" w
 test "slits are lengthened at the rotation that's chosen" with scenarios {
   with_tool(() => {
     row = "name,ra,dec,priority\nA,180,0,5\nB,180.020,0,3\nC,179.980,0,2\n"
-    expect run_set(row, one_star, "--center 180,0 --rotations 0,90 --extend 9") == printed([
+    expect run_on(row, one_star, "--center 180,0 --rotations 0,90 --extend 9") == printed([
       "Rotation 90°: 3 of 3 targets, total priority 10, 1 alignment star",
       "No mask at the 2 rotations tried has a higher total.",
       "Slit length added: 15.000 mm.",
@@ -299,9 +400,9 @@ test "slits are lengthened at the rotation that's chosen" with scenarios {
 test "every mask of a set is lengthened, and the index stays the same" with scenarios {
   with_tool(() => {
     list = "name,ra,dec,priority,visits\nA,180,0,5,2\nB,180.010,0,3,\nD,180,0.020,1,1\n"
-    expect run_set(list, one_star, "{upright} --masks 5").exit_code == 0
+    expect run_on(list, one_star, "{upright} --masks 5").exit_code == 0
     plain_index = saved("index.csv")
-    expect run_set(list, one_star, "{upright} --masks 5 --extend 1.8") == printed([
+    expect run_on(list, one_star, "{upright} --masks 5 --extend 1.8") == printed([
       "Mask 1, rotation 0°: 2 of 3 targets, total priority 6, 1 alignment star",
       "Mask 2, rotation 0°: 1 of 2 targets, total priority 5, 1 alignment star",
       "Mask 3, rotation 0°: 1 of 1 target, total priority 3, 1 alignment star",
@@ -315,410 +416,31 @@ test "every mask of a set is lengthened, and the index stays the same" with scen
 test "the sum is what there was room for, and has no commas" with scenarios {
   with_tool(() => {
     // The stripes fill all from the detector's bottom to the star's stripe, but for three gaps.
-    result = run_set(three_in_a_column, one_star, "{upright} --extend 3600000")
+    result = run_on(three_in_a_column, one_star, "{upright} --extend 3600000")
     expect result.stdout.ends_with("\nSlit length added: 106.879 mm.\n")
 
     huge = "--plate 9000x9000 --detector 9000x9000 --extend 3600"
-    alone = run_set("name,ra,dec,priority\nA,180,0,5\n", "", "{upright} {huge}")
+    alone = run_on("name,ra,dec,priority\nA,180,0,5\n", no_stars, "{upright} {huge}")
     expect alone.stdout.ends_with("\nSlit length added: 2000.000 mm.\n")
   })
 }
 
 test "a run that's refused prints no sum, and a bad amount is refused" with scenarios {
   with_tool(() => {
-    no_mask = run_set(three_in_a_column, "S1,180,0.200,yes\n", "{upright} --extend 3.6")
+    no_mask = run_on(three_in_a_column, "{no_stars}S1,180,0.200,yes\n", "{upright} --extend 3.6")
     expect no_mask.exit_code == 1 and no_mask.stdout.is_empty()
     expect no_mask.stderr.contains("required")
     for bad in ["0", "-1", "0.001", "3600001"] {
-      expect run_set(three_in_a_column, one_star, "{upright} --extend {bad}")
+      expect run_on(three_in_a_column, one_star, "{upright} --extend {bad}")
         == refused("at this --scale, --extend isn't from 0.001 to 1000000 mm")
     }
 
     for word in ["more", "nan", "inf"] {
-      result = run_set(three_in_a_column, one_star, "{upright} --extend {word}")
+      result = run_on(three_in_a_column, one_star, "{upright} --extend {word}")
       expect result.exit_code == 2 and result.stdout.is_empty()
       expect result.stderr.contains("--extend")
     }
 
     expect read_file("mask/table.txt") is none
   })
-}
-
-const three_in_a_row = "name,ra,dec,priority\nA,180.020,0,1\nB,180,0,2\nC,179.980,0,4\n"
-
-// Runs a single mask with no stars, and expects these lines and the three plain sheets.
-fn expect_mask(target_list: Str, options: Str, headline: Str, tried: Str = "1 rotation") {
-  write_file("targets.csv", target_list)
-  write_file("stars.csv", "name,ra,dec\n")
-  expect run_command("{usual} --stripe 90 {options}") == printed([
-    "{headline}, 0 alignment stars",
-    "No mask at the {tried} tried has a higher total.",
-  ])
-  expect sheets_left().map(sheet => sheet.0) == plain_sheets
-}
-
-test "columns may come in any order, and places in hours and minutes" with scenarios {
-  with_tool(() => {
-    list = "Priority,Dec,RA,Name\n5,+00:00:36,12:00:00,A\n4,-00:00:36,12:00:00,B\n"
-    options = "--center 12:00:00,00:00:00 --rotations 0"
-    expect_mask(list, options, "Rotation 0°: 2 of 2 targets, total priority 9")
-  })
-}
-
-test "36 rotations are tried, or else each of those listed once" with scenarios {
-  with_tool(() => {
-    all_fit = "3 of 3 targets, total priority 7"
-    expect_mask(three_in_a_row, "", "Rotation 10°: {all_fit}", "36 rotations")
-    listed = "--center 180,0 --rotations -90:90:45,270,360"
-    expect_mask(three_in_a_row, listed, "Rotation -90°: {all_fit}", "5 rotations")
-  })
-}
-
-test "stripes may be exactly the gap apart, and no closer" with scenarios {
-  with_tool(() => {
-    list = "name,ra,dec,priority\nA,180,0.0015,3\nB,180,0,5\nC,180,-0.0015,3\n"
-    options = "{upright} --slit-length 7.2"
-    expect_mask(list, "{options} --gap 1", "Rotation 0°: 2 of 3 targets, total priority 6")
-    expect_mask(list, "{options} --gap 1.001", "Rotation 0°: 1 of 3 targets, total priority 5")
-  })
-}
-
-test "the margin and the detector's edge keep targets out" with scenarios {
-  with_tool(() => {
-    list = "name,ra,dec,priority\nA,180,0,1\nB,180.015,0.010,2\nC,179.984,-0.010,4\n"
-      + "D,180,0.039,8\nE,180,-0.038,16\n"
-    options = "{upright} --plate 100x100 --margin 10 --detector 120x200"
-    expect_mask(list, options, "Rotation 0°: 3 of 5 targets, total priority 19")
-  })
-}
-
-test "stars are required by default, so two that clash refuse the run" with scenarios {
-  with_tool(() => {
-    write_file("targets.csv", three_in_a_row)
-    write_file("stars.csv", "name,ra,dec\nS1,180.040,0.040\nS2,179.970,0.040\n")
-    result = run_command("{usual} --stripe 90 {upright}")
-    expect result.exit_code == 1 and result.stdout.is_empty()
-    expect result.stderr.contains("S1 and S2") and sheets_left().is_empty()
-  })
-}
-
-test "a name that's used twice refuses the run, even if it begins with #" with scenarios {
-  with_tool(() => {
-    list = "name,ra,dec,priority\n#A,180,0,5\nB,180,0.010,4\n#A,180,0.020,1\n"
-    expect run_set(list, "", upright) == refused("targets.csv: line 4: #A is already on line 2")
-    expect sheets_left().is_empty()
-  })
-}
-
-const two_in_a_column = "name,ra,dec,priority\nA,180,0,5\nB,180,0.010,4\n"
-const low_star = "S1,180.040,-0.040,yes\n"
-const stray_quote = "a cell can't span lines, so look for a stray quote"
-
-fn with_ditto_marks(mark: Str) -> Text {
-  "name,ra,dec,priority,notes\nA,180,0,5,\"spiral, barred\"\n"
-    + "B,180,0.010,4,{mark}\nC,180,0.020,9,{mark}\nD,180,0.030,1,faint\n"
-}
-
-test "ditto marks refuse either list, unless they're quoted" with scenarios {
-  with_tool(() => {
-    expect run_set(with_ditto_marks(`"`), low_star, upright)
-      == refused("targets.csv: line 3: {stray_quote}")
-
-    write_file("targets.csv", two_in_a_column)
-    write_file(
-      "stars.csv",
-      "name,ra,dec,notes\nS1,180.040,-0.040,bright\nS2,179.960,-0.050,\"\nS3,180,-0.060,\"\n",
-    )
-    expect run_command("{usual} --stripe 90 {upright}")
-      == refused("stars.csv: line 3: {stray_quote}")
-    expect read_file("mask/table.txt") is none
-
-    expect run_set(with_ditto_marks(`""""`), low_star, upright)
-      == printed(["Rotation 0°: 4 of 4 targets, total priority 19, 1 alignment star", none_higher])
-  })
-}
-
-const plain_sheets: List<Text> = ["table.txt", "stripes.svg", "plate.svg"]
-const index_heading = "name,priority,visits,slits,status"
-
-fn folder_contents() -> List<Text?> { plain_sheets.map(name => read_file("mask/{name}")) }
-
-test "--out mask/. saves a set, and saves it again" with scenarios {
-  with_tool(() => {
-    for _ in 0..2 {
-      expect run_set(two_in_a_column, low_star, "{upright} --out mask/. --masks 2") == printed([
-        "Mask 1, rotation 0°: 2 of 2 targets, total priority 9, 1 alignment star",
-        "Masks: 1. Done: 2. Need another mask: 0. Fit at no rotation: 0.",
-      ])
-      expect saved("index.csv").starts_with(index_heading)
-    }
-  })
-}
-
-test "however the folder is spelled, a run saves the same sheets and spares its lists"
-    with scenarios {
-  start = each("", "./", "/here/", "mask/../")
-  end = each("/", "//", "/.", "//.", "/./", "/./.", "/../mask/.")
-  with_tool(() => {
-    spelled = "{usual} --rotations 90 --out {start}mask{end}"
-    plain = run_command("{usual} --rotations 90")
-    sheets = sheets_left()
-    expect run_command(short_set).exit_code == 0
-    expect run_command(spelled) == plain and sheets_left() == sheets
-
-    write_file("mask/table.txt", targets)
-    expect run_command(spelled.replace("targets.csv", "mask/table.txt"))
-      == refused("saving table.txt in --out would replace one of the lists")
-  })
-}
-
-test "neither list is ever overwritten, and the other sheets stay too" with scenarios {
-  name = plain_sheets[each(0..3)]
-  (list, text) = each(("targets.csv", targets), ("stars.csv", stars))
-  with_tool(() => {
-    expect run_command(usual).exit_code == 0
-    write_file("mask/{name}", text)
-    before = folder_contents()
-    expect run_command(usual.replace(list, "mask/{name}"))
-      == refused("saving {name} in --out would replace one of the lists")
-    expect saved(name) == text and folder_contents() == before
-  })
-}
-
-test "earlier sheets are cleared, whatever run made them, and nothing else is" with scenarios {
-  sheets: List<Text> = ["index.csv", "table-1.txt", "stripes-9.svg", "plate-20.svg"]
-  others: List<Text> = [
-    "plate-0.svg", "plate-21.svg", "plate-01.svg", "plate-1.txt", "index.csv.bak", "old/plate.svg",
-  ]
-  with_tool(() => {
-    for name in sheets + others { write_file("mask/{name}", "old") }
-    write_file("mask/index.csv", "{index_heading}\nold")
-    expect run_command(usual).exit_code == 0
-    expect sheets.all(name => read_file("mask/{name}") is none)
-    expect others.all(name => saved(name) == "old")
-  })
-}
-
-const own_index = "name,ra,dec,priority\nX,180,0,7\n"
-const index_in_the_way = "index.csv in --out isn't a sheet, and saving a set would replace it"
-
-test "an index.csv of the user's own refuses a set, and stays beside a single mask" with scenarios {
-  with_tool(() => {
-    write_file("mask/index.csv", own_index)
-    expect run_set(two_in_a_column, low_star, "{upright} --masks 2") == refused(index_in_the_way)
-    expect run_set(two_in_a_column, low_star, upright)
-      == printed(["Rotation 0°: 2 of 2 targets, total priority 9, 1 alignment star", none_higher])
-    expect saved("index.csv") == own_index
-
-    as_list = "mask/index.csv stars.csv --scale 3.6 --stripe 90 {upright}"
-    expect run_command("{as_list} --out other")
-      == printed(["Rotation 0°: 1 of 1 target, total priority 7, 1 alignment star", none_higher])
-  })
-}
-
-test "an index.csv that can't be read is left alone, and so are the earlier sheets" with scenarios {
-  with_tool(() => {
-    expect run_command(short_set).exit_code == 0
-    before = sheets_left()
-    scenarios.main_host().edit_disk(disk => { disk.denied = ["mask/index.csv"] })
-    expect run_command(usual).exit_code == 3
-    scenarios.main_host().edit_disk(disk => { disk.denied = [] })
-    expect sheets_left() == before
-  })
-}
-
-test "a list that has a sheet's name isn't cleared, and nor is anything else" with scenarios {
-  name = each("index.csv", "table-1.txt", "plate-20.svg")
-  (list, text) = each(("targets.csv", targets), ("stars.csv", stars))
-  with_tool(() => {
-    expect run_command(usual).exit_code == 0
-    write_file("mask/{name}", text)
-    before = folder_contents()
-    expect run_command(usual.replace(list, "mask/../mask/{name}"))
-      == refused("clearing {name} from --out would remove one of the lists")
-    expect saved(name) == text and folder_contents() == before
-  })
-}
-
-test "a run that's refused leaves the earlier sheets alone" with scenarios {
-  with_tool(() => {
-    expect run_command(usual).exit_code == 0
-    before = folder_contents()
-    expect run_command("{usual} --center 20,0").exit_code == 1
-    expect run_command("{usual} --margin 80").exit_code == 2
-    write_file("targets.csv", "{targets}bad,10,0,high\n")
-    expect run_command(usual).exit_code == 2
-    expect folder_contents() == before
-  })
-}
-
-test "if the disk fails, the command says so, and leaves only one mask's sheets" with scenarios {
-  changes = each(0..30)
-  with_tool(() => {
-    done = run_command("{usual} --rotations 90")
-    later = folder_contents()
-    expect done.exit_code == 0 and run_command("{usual} --rotations 0").exit_code == 0
-    earlier = folder_contents()
-    expect not earlier.any(sheet => later.has(sheet))
-
-    scenarios.main_host().edit_disk(disk => { disk.failing_changes = [changes] })
-    result = run_command("{usual} --rotations 90")
-    left = folder_contents().filter(sheet => sheet is not none)
-    expect left.all(sheet => earlier.has(sheet)) or left.all(sheet => later.has(sheet))
-    if result.exit_code == 0 {
-      expect result == done and left == later
-    } else {
-      expect result.exit_code == 3 and result.stdout.is_empty()
-      expect result.stderr.starts_with("slitmask: the sheets weren't all saved: ")
-    }
-  })
-}
-
-test "two runs at once act as if one ran after the other" with scenarios {
-  set_time_limit(120s)
-  with_tool(() => check_concurrent("{usual} --rotations 0", "{usual} --rotations 90"))
-}
-
-// At rotation 0 the targets need a mask each. At 90 they all fit on one.
-const long_set = "{usual} --rotations 0 --masks 2"
-const short_set = "{usual} --rotations 90 --masks 2"
-
-// The sheets that are in the folder, each with its name.
-fn sheets_left() -> List<(Text, Text)> {
-  names = plain_sheets.flat_map(name => [name, name.replace(".", "-1."), name.replace(".", "-2.")])
-  (names + ["index.csv"]).filter_map(name => (name, try read_file("mask/{name}")))
-}
-
-test "if the disk fails, one run's sheets are left, and an index only with all of them"
-    with scenarios {
-  set_time_limit(120s)
-  (first, second) = each((long_set, short_set), (long_set, usual), (usual, short_set))
-  with_tool(() => {
-    expect run_command(second).exit_code == 0
-    later = sheets_left()
-
-    // Each change to the disk fails in turn, until the run has none left to fail.
-    var changes = 0
-    loop {
-      expect run_command(first).exit_code == 0
-      earlier = sheets_left()
-      expect not earlier.any(sheet => later.has(sheet))
-
-      var is_past_the_end = false
-      scenarios.main_host().edit_disk(disk => { disk.failing_changes = [changes] })
-      result = run_command(second)
-      scenarios.main_host().edit_disk(disk => {
-        is_past_the_end = not disk.failing_changes.is_empty()
-        disk.failing_changes = []
-      })
-
-      left = sheets_left()
-      expect left.all(sheet => earlier.has(sheet)) or left.all(sheet => later.has(sheet))
-      if read_file("mask/index.csv") is not none { expect left == earlier or left == later }
-      expect result.exit_code == 3 and result.stdout.is_empty()
-        or result.exit_code == 0 and left == later
-      if is_past_the_end { break }
-      changes += 1
-    }
-
-    expect changes > 10
-  })
-}
-
-test "a set and a single mask at once act as if one ran after the other" with scenarios {
-  set_time_limit(120s)
-  with_tool(() => check_concurrent(short_set, "{usual} --rotations 0"))
-}
-
-// Saves sheets that all have this text, and returns whether that worked.
-fn try_to_save(text: Str, names: [Text] = plain_sheets) -> Bool {
-  sheets = Sheets {
-    of_masks: names.filter(name => name != "index.csv").map(name => output.Sheet { name, text }),
-    index: if names.has("index.csv") { text } else { none },
-  }
-
-  save(sheets, "mask", "targets.csv", "stars.csv") catch _ { return false }
-  true
-}
-
-test "a power cut or a failing disk never mixes two masks' sheets"
-    with Fs, Disk, FileInfo, FileControl = FakeDisk.new() {
-  expect try_to_save("old")
-  changes = each(0..30)
-  is_power_cut = each(false, true)
-  if is_power_cut { Disk.power_loss_after = changes } else { Fs.failing_changes = [changes] }
-  is_saved = try_to_save("new")
-  if is_power_cut { Disk.restart(each(0..6)) }
-
-  left = plain_sheets.filter_map(name => Fs.files.get("mask/{name}").map(it => it.utf8_lossy()))
-  expect left.all(text => text == "old") or left.all(text => text == "new")
-  if is_saved { expect left == ["new", "new", "new"] }
-}
-
-test "a power cut brings back no cleared sheet beside a new one, and no index without its sheets"
-    with Fs, Disk, FileInfo, FileControl = FakeDisk.new() {
-  old_names: List<Text> = ["plate-1.svg", "plate-2.svg", "plate-20.svg", "index.csv"]
-  new_names: List<Text> = ["plate-1.svg", "index.csv"]
-  (earlier, later) = ("{index_heading}\nold", "{index_heading}\nnew")
-  expect try_to_save(earlier, old_names)
-  changes = each(0..30)
-  Disk.power_loss_after = changes
-  is_saved = try_to_save(later, new_names)
-  Disk.restart(each(0..12))
-
-  left = old_names.filter_map(name => Fs.files.get("mask/{name}").map(it => it.utf8_lossy()))
-  expect left.all(text => text == earlier) or left.all(text => text == later)
-  if Fs.files.has("mask/index.csv") {
-    expect left == [earlier, earlier, earlier, earlier] or left == [later, later]
-  }
-
-  if is_saved { expect left == [later, later] }
-  if changes == 29 { expect is_saved }  // So every moment of the save has been tried.
-}
-
-// The ways in which something can have the name index.csv.
-type IndexKind = file | link_to_file | link_to_nothing | empty_folder | pipe
-
-fn put_index(kind: IndexKind, contents: [u8]) {
-  io.save("mask/linked", contents)
-  match kind {
-    :file => io.save("mask/index.csv", contents)
-    :link_to_file => file_details.make_symlink("linked", "mask/index.csv")
-    :link_to_nothing => file_details.make_symlink("nothing", "mask/index.csv")
-    :empty_folder => io.make_folders("mask/index.csv")
-    :pipe => file_details.make_pipe("mask/index.csv", 0o600)
-  }
-}
-
-// Each name in the folder, with a stat that differs once its file is replaced or changed.
-fn folder_listing() -> List<(Text, io.Stat)> {
-  io.list("mask").map(entry => ("{entry.name}", entry.stat))
-}
-
-test "a save takes away the earlier sheets and touches nothing else, or else changes nothing" (
-  kind: IndexKind,
-  ahead: u8?,
-  missing: u8?,
-  rest: List<u8>,
-  is_set: Bool,
-) with Fs, Disk, FileInfo, FileControl = FakeDisk.new() {
-  // This is often the heading or nearly so.
-  var contents = concat([index_heading, rest])
-  if missing is some(at) { _ = contents.remove(Int(at) % index_heading.size) }
-  if ahead is some(byte) { contents.insert(0, byte) }
-  is_sheet = kind is :file | :link_to_file and contents.starts_with(index_heading)
-
-  expect try_to_save("old", ["table.txt", "plate-2.svg"])
-  put_index(kind, contents)
-  before = folder_listing()
-  names: List<Text> = if is_set { ["table-1.txt", "index.csv"] } else { ["table.txt"] }
-  expect try_to_save("new", names) == (is_sheet or not is_set)
-  if is_set and not is_sheet {
-    expect folder_listing() == before
-    return
-  }
-
-  kept = before.filter(((name, _)) => name == "linked" or name == "index.csv" and not is_sheet)
-  expect folder_listing().filter(((name, _)) => not names.has(name)) == kept
-  expect names.all(name => io.read_text("mask/{name}") == "new")
 }
