@@ -4,8 +4,10 @@ import system { FakeDisk }
 import server/scenarios { check_concurrent, read_file, run_command, write_file }
 
 // At rotation 0 the targets need a mask each. At 90 they all fit on one.
-const long_set = "{usual} --rotations 0 --masks 2"
-const short_set = "{usual} --rotations 90 --masks 2"
+const upright_mask = "{usual} --rotations 0"
+const turned_mask = "{usual} --rotations 90"
+const long_set = "{upright_mask} --masks 2"
+const short_set = "{turned_mask} --masks 2"
 
 const index_heading = "name,priority,visits,slits,status"
 
@@ -24,7 +26,7 @@ fn put_index(kind: IndexKind, contents: [u8]) {
 }
 
 // Saves sheets that all have this text, and returns whether that worked.
-fn try_to_save(text: Str, names: [Text] = plain_sheets) -> Bool {
+fn try_to_save(text: Str, names: [Text]) -> Bool {
   sheets = Sheets {
     of_masks: names.filter(name => name != "index.csv").map(name => output.Sheet { name, text }),
     index: if names.has("index.csv") { text } else { none },
@@ -32,13 +34,6 @@ fn try_to_save(text: Str, names: [Text] = plain_sheets) -> Bool {
 
   save(sheets, "mask", "targets.csv", "stars.csv") catch _ { return false }
   true
-}
-
-fn folder_contents() -> List<Text?> { plain_sheets.map(name => read_file("mask/{name}")) }
-
-// Each name in the folder, with a stat that differs once its file is replaced or changed.
-fn folder_listing() -> List<(Text, io.Stat)> {
-  io.list("mask").map(entry => ("{entry.name}", entry.stat))
 }
 
 // The folder's name
@@ -60,8 +55,8 @@ test "however the folder is spelled, a run saves the same sheets and spares its 
   start = each("", "./", "/here/", "mask/../")
   end = each("/", "//", "/.", "//.", "/./", "/./.", "/../mask/.")
   with_tool(() => {
-    spelled = "{usual} --rotations 90 --out {start}mask{end}"
-    plain = run_command("{usual} --rotations 90")
+    spelled = "{turned_mask} --out {start}mask{end}"
+    plain = run_command(turned_mask)
     sheets = sheets_left()
     expect run_command(short_set).exit_code == 0
     expect run_command(spelled) == plain and sheets_left() == sheets
@@ -91,38 +86,33 @@ test "earlier sheets are cleared, whatever run made them, and nothing else is" w
 test "a run that's refused leaves the earlier sheets alone" with scenarios {
   with_tool(() => {
     expect run_command(usual).exit_code == 0
-    before = folder_contents()
+    before = sheets_left()
     expect run_command("{usual} --center 20,0").exit_code == 1
     expect run_command("{usual} --margin 80").exit_code == 2
     write_file("targets.csv", "{targets}bad,10,0,high\n")
     expect run_command(usual).exit_code == 2
-    expect folder_contents() == before
+    expect sheets_left() == before
   })
 }
 
-test "neither list is ever overwritten, and the other sheets stay too" with scenarios {
-  name = plain_sheets[each(0..3)]
+test "a list that has a sheet's name is never replaced or cleared, and the other sheets stay too"
+    with scenarios {
+  (name, spelled_folder, message) = each(
+    ("table.txt", "mask", "saving table.txt in --out would replace"),
+    ("stripes.svg", "mask", "saving stripes.svg in --out would replace"),
+    ("plate.svg", "mask", "saving plate.svg in --out would replace"),
+    ("index.csv", "mask/../mask", "clearing index.csv from --out would remove"),
+    ("table-1.txt", "mask/../mask", "clearing table-1.txt from --out would remove"),
+    ("plate-20.svg", "mask/../mask", "clearing plate-20.svg from --out would remove"),
+  )
   (list, text) = each(("targets.csv", targets), ("stars.csv", stars))
   with_tool(() => {
     expect run_command(usual).exit_code == 0
     write_file("mask/{name}", text)
-    before = folder_contents()
-    expect run_command(usual.replace(list, "mask/{name}"))
-      == refused("saving {name} in --out would replace one of the lists")
-    expect saved(name) == text and folder_contents() == before
-  })
-}
-
-test "a list that has a sheet's name isn't cleared, and nor is anything else" with scenarios {
-  name = each("index.csv", "table-1.txt", "plate-20.svg")
-  (list, text) = each(("targets.csv", targets), ("stars.csv", stars))
-  with_tool(() => {
-    expect run_command(usual).exit_code == 0
-    write_file("mask/{name}", text)
-    before = folder_contents()
-    expect run_command(usual.replace(list, "mask/../mask/{name}"))
-      == refused("clearing {name} from --out would remove one of the lists")
-    expect saved(name) == text and folder_contents() == before
+    before = sheets_left()
+    expect run_command(usual.replace(list, "{spelled_folder}/{name}"))
+      == refused("{message} one of the lists")
+    expect saved(name) == text and sheets_left() == before
   })
 }
 
@@ -168,49 +158,32 @@ test "a save takes away the earlier sheets and touches nothing else, or else cha
 
   expect try_to_save("old", ["table.txt", "plate-2.svg"])
   put_index(kind, contents)
-  before = folder_listing()
+
+  // An entry's stat differs once its file is replaced or changed.
+  before = io.list("mask")
   names: List<Text> = if is_set { ["table-1.txt", "index.csv"] } else { ["table.txt"] }
   expect try_to_save("new", names) == (is_sheet or not is_set)
   if is_set and not is_sheet {
-    expect folder_listing() == before
+    expect io.list("mask") == before
     return
   }
 
-  kept = before.filter(((name, _)) => name == "linked" or name == "index.csv" and not is_sheet)
-  expect folder_listing().filter(((name, _)) => not names.has(name)) == kept
+  kept =
+    before.filter(entry => entry.name == "linked" or entry.name == "index.csv" and not is_sheet)
+  expect io.list("mask").filter(entry => not names.has("{entry.name}")) == kept
   expect names.all(name => io.read_text("mask/{name}") == "new")
 }
 
 // Faults, and runs at once
 
-test "if the disk fails, the command says so, and leaves only one mask's sheets" with scenarios {
-  changes = each(0..30)
-  with_tool(() => {
-    done = run_command("{usual} --rotations 90")
-    later = folder_contents()
-    expect done.exit_code == 0 and run_command("{usual} --rotations 0").exit_code == 0
-    earlier = folder_contents()
-    expect not earlier.any(sheet => later.has(sheet))
-
-    scenarios.main_host().edit_disk(disk => { disk.failing_changes = [changes] })
-    result = run_command("{usual} --rotations 90")
-    left = folder_contents().filter(sheet => sheet is not none)
-    expect left.all(sheet => earlier.has(sheet)) or left.all(sheet => later.has(sheet))
-    if result.exit_code == 0 {
-      expect result == done and left == later
-    } else {
-      expect result.exit_code == 3 and result.stdout.is_empty()
-      expect result.stderr.starts_with("slitmask: the sheets weren't all saved: ")
-    }
-  })
-}
-
-test "if the disk fails, one run's sheets are left, and an index only with all of them"
+test "if the disk fails, it says so, and one run's sheets are left, with an index only if all are"
     with scenarios {
   set_time_limit(120s)
-  (first, second) = each((long_set, short_set), (long_set, usual), (usual, short_set))
+  (first, second) =
+    each((upright_mask, turned_mask), (long_set, short_set), (long_set, usual), (usual, short_set))
   with_tool(() => {
-    expect run_command(second).exit_code == 0
+    done = run_command(second)
+    expect done.exit_code == 0
     later = sheets_left()
 
     // Each change to the disk fails in turn, until the run has none left to fail.
@@ -231,8 +204,13 @@ test "if the disk fails, one run's sheets are left, and an index only with all o
       left = sheets_left()
       expect left.all(sheet => earlier.has(sheet)) or left.all(sheet => later.has(sheet))
       if read_file("mask/index.csv") is not none { expect left == earlier or left == later }
-      expect result.exit_code == 3 and result.stdout.is_empty()
-        or result.exit_code == 0 and left == later
+      if result.exit_code == 0 {
+        expect result == done and left == later
+      } else {
+        expect result.exit_code == 3 and result.stdout.is_empty()
+        expect result.stderr.starts_with("slitmask: the sheets weren't all saved: ")
+      }
+
       if is_past_the_end { break }
       changes += 1
     }
@@ -241,47 +219,31 @@ test "if the disk fails, one run's sheets are left, and an index only with all o
   })
 }
 
-test "a power cut or a failing disk never mixes two masks' sheets"
+test "a power cut or a failing disk never mixes two runs' sheets, or leaves an index without its own"
     with Fs, Disk, FileInfo, FileControl = FakeDisk.new() {
-  expect try_to_save("old")
+  old_set: List<Text> = ["index.csv", "plate-1.svg", "plate-2.svg", "plate-20.svg"]
+  new_set: List<Text> = ["index.csv", "plate-1.svg"]
+  (old_names, new_names) = each((plain_sheets, plain_sheets), (old_set, new_set))
+  (old_text, new_text) = ("{index_heading}\nold", "{index_heading}\nnew")
+  earlier = old_names.map(name => (name, old_text))
+  later = new_names.map(name => (name, new_text))
+  expect try_to_save(old_text, old_names)
+
   changes = each(0..30)
   is_power_cut = each(false, true)
   if is_power_cut { Disk.power_loss_after = changes } else { Fs.failing_changes = [changes] }
-  is_saved = try_to_save("new")
-  if is_power_cut { Disk.restart(each(0..6)) }
+  is_saved = try_to_save(new_text, new_names)
+  if is_power_cut { Disk.restart(each(0..12)) }
 
-  left = plain_sheets.filter_map(name => Fs.files.get("mask/{name}").map(it => it.utf8_lossy()))
-  expect left.all(text => text == "old") or left.all(text => text == "new")
-  if is_saved { expect left == ["new", "new", "new"] }
-}
-
-test "a power cut brings back no cleared sheet beside a new one, and no index without its sheets"
-    with Fs, Disk, FileInfo, FileControl = FakeDisk.new() {
-  old_names: List<Text> = ["plate-1.svg", "plate-2.svg", "plate-20.svg", "index.csv"]
-  new_names: List<Text> = ["plate-1.svg", "index.csv"]
-  (earlier, later) = ("{index_heading}\nold", "{index_heading}\nnew")
-  expect try_to_save(earlier, old_names)
-  changes = each(0..30)
-  Disk.power_loss_after = changes
-  is_saved = try_to_save(later, new_names)
-  Disk.restart(each(0..12))
-
-  left = old_names.filter_map(name => Fs.files.get("mask/{name}").map(it => it.utf8_lossy()))
-  expect left.all(text => text == earlier) or left.all(text => text == later)
-  if Fs.files.has("mask/index.csv") {
-    expect left == [earlier, earlier, earlier, earlier] or left == [later, later]
-  }
-
-  if is_saved { expect left == [later, later] }
+  left = in_folder(Fs.files)
+  expect left.all(sheet => earlier.has(sheet)) or left.all(sheet => later.has(sheet))
+  if Fs.files.has("mask/index.csv") { expect left == earlier or left == later }
+  if is_saved { expect left == later }
   if changes == 29 { expect is_saved }  // So every moment of the save has been tried.
 }
 
 test "two runs at once act as if one ran after the other" with scenarios {
   set_time_limit(120s)
-  with_tool(() => check_concurrent("{usual} --rotations 0", "{usual} --rotations 90"))
-}
-
-test "a set and a single mask at once act as if one ran after the other" with scenarios {
-  set_time_limit(120s)
-  with_tool(() => check_concurrent(short_set, "{usual} --rotations 0"))
+  (first, second) = each((upright_mask, turned_mask), (short_set, upright_mask))
+  with_tool(() => check_concurrent(first, second))
 }

@@ -25,7 +25,7 @@ const one_star = "{no_stars}S1,180.040,0.040,yes\n"
 const low_star = "{no_stars}S1,180.040,-0.040,yes\n"
 
 const none_higher = "No mask at the 1 rotation tried has a higher total."
-const plain_sheets: List<Text> = ["table.txt", "stripes.svg", "plate.svg"]
+const plain_sheets: List<Text> = ["plate.svg", "stripes.svg", "table.txt"]
 
 fn with_tool(scene: fn()) {
   files = [("targets.csv", targets), ("stars.csv", stars)]
@@ -47,10 +47,18 @@ fn refused(message: Str) -> CommandResult {
 
 fn saved(name: Str) -> Text { read_file("mask/{name}") else panic("{name} wasn't saved") }
 
-// The sheets that are in the folder, each with its name.
+// Each of a disk's files that's in the folder, with its text, in order of name. A save that's cut
+// short may leave a hidden temporary file, which is no sheet.
+fn in_folder(files: Map<Text, List<u8>>) -> List<(Text, Text)> {
+  found =
+    files.filter_map((path, bytes) => ("{try path.strip_prefix("mask/")}", bytes.utf8_lossy()))
+  found.filter(((name, _)) => not name.ends_with(".saving~")).sorted()
+}
+
 fn sheets_left() -> List<(Text, Text)> {
-  names = plain_sheets.flat_map(name => [name, name.replace(".", "-1."), name.replace(".", "-2.")])
-  (names + ["index.csv"]).filter_map(name => (name, try read_file("mask/{name}")))
+  var found = List<(Text, Text)>()
+  scenarios.main_host().edit_disk(disk => { found = in_folder(disk.files) })
+  found
 }
 
 // Runs a single mask with no stars, and expects these lines and the three plain sheets.
@@ -183,7 +191,7 @@ test "if no rotation suits the required stars, it says why and saves nothing" wi
 
       """
     expect run_command("{usual} --rotations 0,40") == CommandResult { exit_code: 1, stderr }
-    expect read_file("mask/table.txt") is none
+    expect sheets_left().is_empty()
   })
 }
 
@@ -212,7 +220,7 @@ test "bad options and lists are refused" with scenarios {
       == refused("x: no such file or folder")
     write_file("stars.csv", "{stars}guide,1,2\n")
     expect run_command(usual) == refused("stars.csv: line 3: guide is already on line 2")
-    expect read_file("mask/table.txt") is none
+    expect sheets_left().is_empty()
   })
 }
 
@@ -237,7 +245,7 @@ test "ditto marks refuse either list, unless they're quoted" with scenarios {
       "name,ra,dec,notes\nS1,180.040,-0.040,bright\nS2,179.960,-0.050,\"\nS3,180,-0.060,\"\n"
     expect run_on(two_in_a_column, dittoed_stars, upright)
       == refused("stars.csv: line 3: {stray_quote}")
-    expect read_file("mask/table.txt") is none
+    expect sheets_left().is_empty()
 
     expect run_on(dittoed.replace("DITTO", `""""`), low_star, upright)
       == printed(["Rotation 0°: 4 of 4 targets, total priority 19, 1 alignment star", none_higher])
@@ -348,7 +356,7 @@ test "a set is refused for bad visits, a bad count or stars that don't fit" with
 
     single = run_on(four, one_star, "--center 20,0")
     expect single.exit_code == 1 and run_on(four, one_star, "--center 20,0 --masks 2") == single
-    expect read_file("mask/table-1.txt") is none
+    expect sheets_left().is_empty()
   })
 }
 
@@ -441,6 +449,6 @@ test "a run that's refused prints no sum, and a bad amount is refused" with scen
       expect result.stderr.contains("--extend")
     }
 
-    expect read_file("mask/table.txt") is none
+    expect sheets_left().is_empty()
   })
 }
