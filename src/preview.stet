@@ -1,8 +1,8 @@
 // Draws the stripes as they'll lie on the detector, with a mark for each waiting target that was
 // left out.
 import markup
+import ./dots { Dots, Layering }
 import ./drawing { Area, box, label }
-import ./geometry { Point, Rect }
 import ./instrument { Hole }
 import ./notation { dimensions, mm }
 import ./plan { Field, Plan }
@@ -52,38 +52,41 @@ pub fn draw(field: Field, made: Plan, title: Headline) -> Text {
     top: layout.view.top + 22 * unit,
   }
 
+  left_out = dots.left_out(field, made, layout.view, unit)
+  layering = left_out.layering(made.mask.holes, layout.view, unit)
   detector = drawing.rect(field.instrument.detector_rect())
-  slits = made.mask.holes.filter(hole => hole.role is :target(_))
-  stars = made.mask.holes.filter(hole => hole.role is not :target(_))
-
-  // The dots go on top, unless they'd bury part of a stripe. A hole that they bury is drawn again.
-  dots = left_out(field, made, layout)
-  is_dense = made.mask.holes.any(hole => dots.bury_part_of(hole.stripe, layout))
-  (beneath, on_top): (Html, Html) = if is_dense {
-    ("<g id=\"left-out\" opacity=\"{dimmed}\">\n{dots.draw()}</g>\n", "")
-  } else {
-    buried = made.mask.holes.filter(hole => dots.bury(hole.opening))
-    again: Html = if buried.is_empty() { "" } else { openings(buried) }
-    ("", "<g id=\"left-out\">\n{dots.draw()}</g>{again}")
-  }
-
   body: Html = """
     <defs>{spectrum}<clipPath id="on-detector">{detector}</clipPath></defs>
     <g fill="{paper}">{drawing.background(page)}</g>
     <g id="detector" fill="black" stroke="{faint}" stroke-width="{mm(unit / 5)}">{detector}</g>
-    {beneath}<g fill="none" stroke="{faint}" stroke-width="{mm(unit / 6)}" stroke-dasharray="{mm(unit)}">
-    {drawing.rect(field.instrument.plate_rect())}</g>
-    <g id="target-stripes" fill="url(#spectrum)">
-    {stripes(slits)}</g>
-    <g id="star-stripes" fill="{star_color}" clip-path="url(#on-detector)">
-    {stripes(stars)}</g>
-    {openings(made.mask.holes)}
-    {on_top}
+    {with_dots(plate_and_stripes(field, made.mask.holes, unit), left_out, layering)}
     <g fill="black">{names(field, made, unit)}</g>
     {heading(field, made, title, layout)}
-    {legend(layout, is_dense)}
+    {legend(layout, layering)}
     """
   drawing.document(page, "1296", "{page.height() * 6 / unit}", "Stripes on the detector", body)
+}
+
+fn plate_and_stripes(field: Field, holes: [Hole], unit: Int) -> Html {
+  """
+    <g fill="none" stroke="{faint}" stroke-width="{mm(unit / 6)}" stroke-dasharray="{mm(unit)}">
+    {drawing.rect(field.instrument.plate_rect())}</g>
+    <g id="target-stripes" fill="url(#spectrum)">
+    {stripes(holes.filter(hole => hole.role is :target(_)))}</g>
+    <g id="star-stripes" fill="{star_color}" clip-path="url(#on-detector)">
+    {stripes(holes.filter(hole => hole.role is not :target(_)))}</g>
+    {openings(holes)}
+
+    """
+}
+
+fn with_dots(picture: Html, left_out: Dots, layering: Layering) -> Html {
+  marks = left_out.places.map(place => dot(place.x, place.y, left_out.radius))
+  match layering {
+    :on_top => "{picture}<g id=\"left-out\">\n{marks}</g>"
+    :under_holes(buried) => "{picture}<g id=\"left-out\">\n{marks}</g>{openings(buried)}"
+    :behind_stripes => "<g id=\"left-out\" opacity=\"{dimmed}\">\n{marks}</g>\n{picture}"
+  }
 }
 
 fn stripes(holes: [Hole]) -> List<Html> { holes.map(hole => drawing.rect(hole.stripe)) }
@@ -99,61 +102,6 @@ fn names(field: Field, made: Plan, unit: Int) -> Html {
     wanted = Tag(holes, at, " · {field.entries[holes[at].source].name}", 3 * unit)
     wanted.kept_on_stripe(field.instrument.detector_rect())
   }))
-}
-
-// The marks of the targets that were left out. `rising` has the same places, from the bottom up.
-type Dots { places: List<Point>, rising: List<Point>, radius: Int }
-
-fn left_out(field: Field, made: Plan, layout: Layout) -> Dots {
-  view = layout.view
-  var places = List<Point>()
-  for index, source in field.sources(made.rotation) {
-    if source.role is not :target(_) or source.is_done { continue }
-    if made.mask.outcomes[index] is :cut(_) { continue }
-    place = source.place else continue
-    if view.left <= place.x <= view.right and view.bottom <= place.y <= view.top {
-      places.push(place)
-    }
-  }
-
-  radius = min(layout.unit / 2, field.instrument.slit.height / 5)
-  Dots { rising: places.sorted_by(place => place.y), places, radius }
-}
-
-fn Dots.draw(self) -> List<Html> { @places.map(place => dot(place.x, place.y, @radius)) }
-
-// Whether the dots might cover more than half of it. Each counts as the square around its outline.
-fn Dots.bury(self, area: Rect) -> Bool {
-  reach = @radius + @radius.ceil_div(6)
-  start = @rising.partition_point(place => place.y + reach <= area.bottom)
-  var room = (area.right - area.left) * (area.top - area.bottom) / 2
-  for place in @rising[start..] {
-    height = min(place.y + reach, area.top) - max(place.y - reach, area.bottom)
-    if height <= 0 { break }
-    width = min(place.x + reach, area.right) - max(place.x - reach, area.left)
-    if width > 0 { room -= width * height }
-    if room < 0 { return true }
-  }
-
-  false
-}
-
-// A small knot of dots can hide a number or a stripe's end, so each stretch is judged by itself.
-fn Dots.bury_part_of(self, stripe: Rect, layout: Layout) -> Bool {
-  left = max(stripe.left, layout.view.left)
-  length = min(stripe.right, layout.view.right) - left
-  count = length.ceil_div(10 * layout.unit)
-  for at in 0..count {
-    stretch = Rect {
-      ..stripe,
-      left: left + length * at / count,
-      right: left + length * (at + 1) / count,
-    }
-
-    if @bury(stretch) { return true }
-  }
-
-  false
 }
 
 fn dot(x: Int, y: Int, radius: Int) -> Html {
@@ -176,10 +124,10 @@ fn heading(field: Field, made: Plan, title: Headline, layout: Layout) -> Html {
     """
 }
 
-fn legend(layout: Layout, is_dense: Bool) -> Html {
+fn legend(layout: Layout, layering: Layering) -> Html {
   unit = layout.unit
   y = layout.view.bottom - 7 * unit
-  where_shown = if is_dense { ", dimmed behind the stripes" } else { "" }
+  where_shown = if layering is :behind_stripes { ", dimmed behind the stripes" } else { "" }
   """
     <g fill="url(#spectrum)">{box(-100 * unit, y + unit, 14 * unit, 2 * unit)}</g>
     <g fill="{star_color}">{box(-40 * unit, y + unit, 14 * unit, 2 * unit)}</g>
