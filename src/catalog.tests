@@ -125,21 +125,20 @@ test "a damaged list is read or refused, and never panics" (position: u16, new_b
   expect not refusal(input.utf8_lossy()).is_empty()
 }
 
-// What a column of notes may hold. The first five are whole cells, and the rest leave a quote open.
-const notes: List<Text> = [
-  "",
-  "faint",
-  `"a, b"`,
-  `""`,
-  `"5"" wide"`,
-  `"`,
-  `"a`,
-  `"a, b`,
-  `"5"" wide`,
-  "\"a\rb\"",
-]
+// What a column of notes may hold, and whether it leaves a quote open.
+table Note        | cell: Str    | is_open: Bool {
+  blank           | ""           | false
+  word            | "faint"      | false
+  quoted_comma    | `"a, b"`     | false
+  quoted_blank    | `""`         | false
+  quoted_inches   | `"5"" wide"` | false
+  ditto           | `"`          | true
+  open_word       | `"a`         | true
+  open_comma      | `"a, b`      | true
+  open_inches     | `"5"" wide`  | true
+  carriage_return | "\"a\rb\""   | true
+}
 
-type Note = Int where 0 <= it < 10
 type NotesColumn = first | middle | last
 
 test "each line gives one entry, or the first with an open quote refuses the list" (
@@ -148,20 +147,20 @@ test "each line gives one entry, or the first with an open quote refuses the lis
   column: NotesColumn,
   is_crlf: Bool,
 ) {
-  all_notes = [heading else 1] + drawn + [0]
+  all_notes = [heading else Note.word] + drawn + [Note.blank]
   var text = ""
   for at, note in all_notes {
     (name, rest) = if at == 0 { ("name", "ra,dec,priority") } else { ("g{at}", "1,2,3") }
     text.add(match column {
-      :first => "{notes[note]},{name},{rest}"
-      :middle => "{name},{notes[note]},{rest}"
-      :last => "{name},{rest},{notes[note]}"
+      :first => "{note.cell},{name},{rest}"
+      :middle => "{name},{note.cell},{rest}"
+      :last => "{name},{rest},{note.cell}"
     })
 
     text.add(if is_crlf { "\r\n" } else { "\n" })
   }
 
-  if all_notes.find_where(note => note >= 5) is some(at) {
+  if all_notes.find_where(note => note.is_open) is some(at) {
     message = "line {at + 1}: {stray_quote}"
     expect refusal(text) == message
     expect star_refusal(text) == message
