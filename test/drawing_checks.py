@@ -76,7 +76,7 @@ def check_numbers(svg, form, cut, setup):
 
         # It's only made small for want of room. Sizes are rounded down to a micron.
         room = (min(setup.stripe, setup.detector[0]) - (right - left)) // 2
-        usual = min(0.8 * min(top - bottom, setup.slit[1]), setup.plate[0] / 100)
+        usual = min(0.8 * min(top - bottom, setup.slit_length), setup.plate[0] / 100)
         assert size >= int(min(usual, room / (len(str(number)) + 1))), name
     return [inked(text, svg) for _, _, text in labels]
 

@@ -1,4 +1,5 @@
 """Made-up fields. The same arguments always give the same one."""
+import dataclasses
 import random
 
 from model import Setup, near
@@ -21,7 +22,7 @@ def cluster(count, center):
 def sparse_field(seed, count, stripe):
     """Many short stripes lie side by side, but each competes with only a few of the others."""
     rng = random.Random(seed)
-    setup = Setup(stripe=stripe, center=(10, 0), rotations=(0, 90), options="--rotations 0,90")
+    setup = Setup(stripe=stripe, center=(10, 0), rotations=(0, 90))
 
     def scattered():
         east, north = rng.uniform(-0.06, 0.06), rng.uniform(-0.06, 0.06)
@@ -34,7 +35,7 @@ def knotted_field(seed):
     """A few knots of targets, each about as small as a slit. Some have a star at their heart."""
     rng = random.Random(seed)
     stripe = rng.choice((1_500, 5_000, 90_000))
-    setup = Setup(stripe=stripe, center=(10, 0), rotations=(0,), options="--rotations 0")
+    setup = Setup(stripe=stripe, center=(10, 0), rotations=(0,))
     entries = {}
     for knot in range(4):
         east, north = rng.uniform(-0.04, 0.04), 0.02 * knot - 0.03
@@ -56,21 +57,15 @@ def tiny_field(seed):
         plate=(size(30, 50), size(30, 50)),
         margin=size(1, 4),
         detector=(size(30, 60), size(24, 50)),
-        slit=(size(1, 3), size(1, 8)),
+        slit_width=size(1, 3),
+        slit_length=size(1, 8),
         star_box=size(1, 7),
         gap=size(1, 3),
         rotations=tuple(rng.sample((0, 90, -90, 180, 12.5, -33, 47, 271.125), size(1, 4))),
     )
-    width, length, box = (side * 0.36 for side in (*setup.slit, setup.star_box))
-    setup.options = (
-        f"--plate {setup.plate[0] / 1000}x{setup.plate[1] / 1000} --margin {setup.margin / 1000} "
-        f"--detector {setup.detector[0] / 1000}x{setup.detector[1] / 1000} "
-        f"--slit-width {width} --slit-length {length} --star-box {box} --gap {setup.gap / 1000} "
-        f"--rotations {','.join(map(str, setup.rotations))}"
-    )
 
     center = (round(rng.uniform(0, 360), 3), round(rng.uniform(-80, 80), 3))
-    setup.center = rng.choice((center, None))
+    setup = dataclasses.replace(setup, center=rng.choice((center, None)))
 
     def scattered(reach, rank):
         east, north = rng.uniform(-reach, reach), rng.uniform(-reach, reach)

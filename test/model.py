@@ -18,21 +18,21 @@ Entry = collections.namedtuple("Entry", "ra dec rank visits", defaults=[1])
 Hole = collections.namedtuple("Hole", "center opening stripe misfit")
 
 
-@dataclasses.dataclass
+@dataclasses.dataclass(frozen=True)
 class Setup:
-    """The defaults are the program's, at this scale. `options` tells it about any other sizes."""
+    """The defaults are the program's, at this scale."""
     stripe: int
     scale: float = 2.9
     plate: tuple = (160_000, 160_000)
     margin: int = 5_000
     detector: tuple = (220_000, 150_000)
-    slit: tuple = (345, 2_759)
+    slit_width: int = 345
+    slit_length: int = 2_759
     star_box: int = 1_379
     gap: int = 300
     rotations: tuple = tuple(range(0, 180, 5))
     center: tuple = None
     extend: int = 0  # what's asked for at each end of a slit
-    options: str = ""
     is_crowded: bool = False  # whether the program is expected to give up on the best total
 
 
@@ -57,6 +57,12 @@ def middle(targets):
     x, y, z = map(statistics.median, zip(*(direction(it.ra, it.dec) for it in targets)))
     ra, dec = math.degrees(math.atan2(y, x)) % 360, math.degrees(math.atan2(z, math.hypot(x, y)))
     return (round(ra, 6), round(dec, 6))
+
+
+def with_center(setup, entries):
+    """The setup with its own center, or else with the one that the program should find."""
+    center = setup.center or middle(filter(is_target, entries.values()))
+    return dataclasses.replace(setup, center=center)
 
 
 def near(center, east, north, rank):
@@ -90,7 +96,8 @@ def is_within(rect, size, margin=0):
 
 def hole_for(entry, setup, rotation):
     point = on_plate(entry, setup, rotation)
-    width, height = setup.slit if is_target(entry) else (setup.star_box, setup.star_box)
+    slit = setup.slit_width, setup.slit_length
+    width, height = slit if is_target(entry) else (setup.star_box, setup.star_box)
     opening, stripe = around(point, width, height), around(point, setup.stripe, height)
     misfit = None
     if not is_within(opening, setup.plate, setup.margin):

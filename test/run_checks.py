@@ -9,7 +9,7 @@ import shutil
 import xml.etree.ElementTree as xml
 
 from drawing_checks import check_compass, check_dots, check_drawings, check_nothing_is_hidden, rects
-from model import fitting_alone, is_target, microns, middle, star_faults, total_by_priority
+from model import fitting_alone, is_target, microns, star_faults, total_by_priority, with_center
 from program import run
 from table_checks import check_ends, check_entries, check_trials, rows
 
@@ -18,7 +18,7 @@ def check(entries, setup):
     """Returns the text of the table, or of the refusal."""
     shutil.rmtree("mask", ignore_errors=True)
     result = run(entries, setup)
-    setup.center = setup.center or middle(filter(is_target, entries.values()))
+    setup = with_center(setup, entries)
     if all(star_faults(entries, setup, rotation) for rotation in setup.rotations):
         assert (result.returncode, result.stdout, os.path.exists("mask")) == (1, "", False)
         check_trials(rows(result.stderr)[:-1], entries, setup)
@@ -35,7 +35,7 @@ def check(entries, setup):
 def check_set(entries, setup, most):
     """Saves over whatever is in the folder. Returns the text of the tables and the index."""
     result = run(entries, setup, "--masks", str(most))
-    setup.center = setup.center or middle(filter(is_target, entries.values()))
+    setup = with_center(setup, entries)
     if all(star_faults(entries, setup, rotation) for rotation in setup.rotations):
         assert (result.returncode, result.stdout) == (1, "")
         return ""
@@ -96,8 +96,9 @@ def check_extended(entries, setup, amount, most=None):
     def checked(setup):
         return cells(check_set(entries, setup, most) if most else check(entries, setup))
 
+    # If the first run has to find its center, the second is given it, and has to make the same masks.
     plain = checked(setup)
-    longer = checked(dataclasses.replace(setup, extend=amount))
+    longer = checked(dataclasses.replace(with_center(setup, entries), extend=amount))
 
     # Only the targets' headings and the slits' rows have nine cells or more.
     without_ends = (row[:7] + row[9:] if len(row) >= 9 else row for row in longer)
@@ -165,7 +166,7 @@ def without_sum(stdout, setup):
         with open(path.replace("plate", "table").replace(".svg", ".txt"), encoding="utf-8") as file:
             slits = sum(row[0] != "-" for row in rows(file.read().split("\n\n")[2]))
         holes = rects(xml.parse(path).getroot(), "holes")
-        added += sum(top - bottom - setup.slit[1] for _, _, bottom, top in holes[:slits])
+        added += sum(top - bottom - setup.slit_length for _, _, bottom, top in holes[:slits])
     *lines, last_line = stdout.splitlines(keepends=True)
     assert last_line == f"Slit length added: {added // 1000}.{added % 1000:03} mm.\n"
     return "".join(lines)

@@ -16,7 +16,7 @@ from program import run
 from run_checks import check, check_extended, check_set
 
 CENTER = (53.125, -27.8)
-CROWDED = Setup(stripe=25_000, rotations=(0, 40), options="--rotations 0,40", is_crowded=True)
+CROWDED = Setup(stripe=25_000, rotations=(0, 40), is_crowded=True)
 
 
 def test_clusters():
@@ -90,7 +90,7 @@ def test_tiny_sets():
 def test_longer_slits_in_large_fields():
     """In a cluster, few ends have room for all that's asked."""
     check_extended(cluster(200, CENTER), Setup(stripe=90_000), 1_000)
-    upright = Setup(stripe=25_000, rotations=(0,), options="--rotations 0")
+    upright = Setup(stripe=25_000, rotations=(0,))
     check_extended(cluster(500, CENTER), upright, 9_000)
     check_extended(with_visits(cluster(200, CENTER), 0), Setup(stripe=90_000), 2_000, most=4)
     check_extended(*sparse_field(0, 500, 3_000), 20_000)
