@@ -6,14 +6,18 @@ import re
 import unicodedata
 import xml.etree.ElementTree as xml
 
-from model import around, is_target, is_within, microns, near, on_plate, overlap
+from model import Point, Rect, around, is_target, is_within, microns, near, on_plate, overlap
 
 SVG = "{http://www.w3.org/2000/svg}"
 
 
 def rect_of(element):
     x, y, w, h = (microns(element.get(key)) for key in ("x", "y", "width", "height"))
-    return (x, x + w, -y - h, -y)
+    return Rect(x, x + w, -y - h, -y)
+
+
+def center_of(circle):
+    return Point(microns(circle.get("cx")), -microns(circle.get("cy")))
 
 
 def rects(svg, group):
@@ -28,7 +32,7 @@ def inked(text, svg):
     assert text in svg.find(".//*[@font-family='monospace']").iter()
     ends_at_x = any(text in group for group in svg.iterfind(".//*[@text-anchor='end']"))
     left, right = (x - width, x) if ends_at_x else (x, x + width)
-    return (left, right, -y - 0.21 * size, -y + 0.76 * size)
+    return Rect(left, right, -y - 0.21 * size, -y + 0.76 * size)
 
 
 def check_drawings(cut, entries, setup, suffix):
@@ -37,8 +41,8 @@ def check_drawings(cut, entries, setup, suffix):
     preview = xml.parse(f"mask/stripes{suffix}.svg").getroot()
 
     # The plate is at full size, and each hole and stripe is where its object's light falls.
-    view = plate.get("viewBox").split()
-    assert (plate.get("width"), plate.get("height")) == (view[2] + "mm", view[3] + "mm")
+    _, _, width, height = plate.get("viewBox").split()
+    assert (plate.get("width"), plate.get("height")) == (width + "mm", height + "mm")
     assert not any("transform" in element.attrib for element in plate.iter())
     assert rects(plate, "outline") == [around((0, 0), *setup.plate)]
     assert rects(plate, "holes") == [hole.opening for hole in cut.values()]
@@ -57,8 +61,8 @@ def check_drawings(cut, entries, setup, suffix):
     for number, (name, hole) in zip(numbers, cut.items()):
         assert is_within(number, setup.detector), name
         left, right, bottom, top = hole.stripe
-        assert left <= number[0] <= number[1] <= right, name
-        assert bottom <= number[2] <= number[3] <= top, name
+        assert left <= number.left <= number.right <= right, name
+        assert bottom <= number.bottom <= number.top <= top, name
 
 
 def check_numbers(svg, form, cut, setup):
@@ -72,11 +76,11 @@ def check_numbers(svg, form, cut, setup):
         left, right, bottom, top = hole.opening
         assert shown in (None, name), name
         assert left - size <= x <= right + size, name
-        assert abs(-y - hole.center[1]) <= size / 2, name
+        assert abs(-y - hole.center.y) <= size / 2, name
 
         # It's only made small for want of room. Sizes are rounded down to a micron.
-        room = (min(setup.stripe, setup.detector[0]) - (right - left)) // 2
-        usual = min(0.8 * min(top - bottom, setup.slit_length), setup.plate[0] / 100)
+        room = (min(setup.stripe, setup.detector.width) - (right - left)) // 2
+        usual = min(0.8 * min(top - bottom, setup.slit_length), setup.plate.width / 100)
         assert size >= int(min(usual, room / (len(str(number)) + 1))), name
     return [inked(text, svg) for _, _, text in labels]
 
@@ -87,7 +91,7 @@ def check_dots(path, cut, entries, setup, rotation):
     left_out = (entry for name, entry in entries.items() if is_target(entry) and name not in cut)
     places = (on_plate(entry, setup, rotation) for entry in left_out)
     dots = xml.parse(path).getroot().find(".//*[@id='left-out']")
-    assert [(microns(it.get("cx")), -microns(it.get("cy"))) for it in dots] == [
+    assert [center_of(it) for it in dots] == [
         (x, y) for x, y in places if left <= x <= right and bottom <= y <= top
     ]
 
@@ -111,12 +115,12 @@ def check_nothing_is_hidden(path, cut, setup):
         return
 
     radius = microns(dots[0].get("r")) + microns(dots[0].get("stroke-width")) / 2
-    centers = [(microns(it.get("cx")), -microns(it.get("cy"))) for it in dots]
+    centers = [center_of(it) for it in dots]
     detector = around((0, 0), *setup.detector)
     for name, hole in cut.items():
         for left, right, bottom, top in beneath & {hole.stripe, hole.opening}:
-            left, right = max(left, detector[0]), min(right, detector[1])
-            level = [it for it in centers if bottom - radius < it[1] < top + radius]
+            left, right = max(left, detector.left), min(right, detector.right)
+            level = [it for it in centers if bottom - radius < it.y < top + radius]
             points = [
                 (left + (right - left) * (at * 0.618034 % 1), bottom + (top - bottom) * at / 200)
                 for at in range(200)

@@ -2,7 +2,7 @@
 import dataclasses
 import random
 
-from model import Setup, near
+from model import Setup, Size, near
 
 
 def cluster(count, center):
@@ -54,9 +54,9 @@ def tiny_field(seed):
     setup = Setup(
         stripe=size(7, 24),
         scale=360,
-        plate=(size(30, 50), size(30, 50)),
+        plate=Size(size(30, 50), size(30, 50)),
         margin=size(1, 4),
-        detector=(size(30, 60), size(24, 50)),
+        detector=Size(size(30, 60), size(24, 50)),
         slit_width=size(1, 3),
         slit_length=size(1, 8),
         star_box=size(1, 7),

@@ -1,7 +1,7 @@
 """A slow model of the program, which works out places, holes and best totals by itself.
 
 Nothing here comes from the program's code. Positions are worked out again, with vectors. Lengths
-are in microns, and a rectangle is (left, right, bottom, top), with y up.
+are in microns, and y runs up.
 """
 import collections
 import dataclasses
@@ -16,6 +16,18 @@ OFF_DETECTOR = "runs off the detector"
 # `rank` is a target's priority, or "yes" or "no" for whether a star is required.
 Entry = collections.namedtuple("Entry", "ra dec rank visits", defaults=[1])
 Hole = collections.namedtuple("Hole", "center opening stripe misfit")
+Point = collections.namedtuple("Point", "x y")
+Size = collections.namedtuple("Size", "width height")
+
+
+class Rect(collections.namedtuple("Rect", "left right bottom top")):
+    @property
+    def width(self):
+        return self.right - self.left
+
+    @property
+    def height(self):
+        return self.top - self.bottom
 
 
 @dataclasses.dataclass(frozen=True)
@@ -23,9 +35,9 @@ class Setup:
     """The defaults are the program's, at this scale."""
     stripe: int
     scale: float = 2.9
-    plate: tuple = (160_000, 160_000)
+    plate: Size = Size(160_000, 160_000)
     margin: int = 5_000
-    detector: tuple = (220_000, 150_000)
+    detector: Size = Size(220_000, 150_000)
     slit_width: int = 345
     slit_length: int = 2_759
     star_box: int = 1_379
@@ -77,21 +89,21 @@ def on_plate(entry, setup, rotation):
     arcseconds = math.degrees(math.hypot(east, north) / dot(toward, direction(ra, dec))) * 3600
     distance = arcseconds / setup.scale * 1000
     bearing = math.atan2(east, north) - math.radians(rotation)
-    return (round(-distance * math.sin(bearing)), round(distance * math.cos(bearing)))
+    return Point(round(-distance * math.sin(bearing)), round(distance * math.cos(bearing)))
 
 
 def around(point, width, height):
     x, y = point
-    return (x - width // 2, x + (width + 1) // 2, y - height // 2, y + (height + 1) // 2)
+    return Rect(x - width // 2, x + (width + 1) // 2, y - height // 2, y + (height + 1) // 2)
 
 
 def overlap(a, b):
-    return a[0] < b[1] and b[0] < a[1] and a[2] < b[3] and b[2] < a[3]
+    return a.left < b.right and b.left < a.right and a.bottom < b.top and b.bottom < a.top
 
 
 def is_within(rect, size, margin=0):
     left, right, bottom, top = around((0, 0), *size)
-    return min(rect[0] - left, right - rect[1], rect[2] - bottom, top - rect[3]) >= margin
+    return min(rect.left - left, right - rect.right, rect.bottom - bottom, top - rect.top) >= margin
 
 
 def hole_for(entry, setup, rotation):
@@ -109,7 +121,7 @@ def hole_for(entry, setup, rotation):
 
 def clash(one, other, setup):
     a, b = one.stripe, other.stripe
-    return max(a[0] - b[1], b[0] - a[1], a[2] - b[3], b[2] - a[3]) < setup.gap
+    return max(a.left - b.right, b.left - a.right, a.bottom - b.top, b.bottom - a.top) < setup.gap
 
 
 def star_faults(entries, setup, rotation):
@@ -130,9 +142,11 @@ def best_total(entries, setup, rotation):
     stars = [hole for hole, entry in holes if entry.rank == "yes"]
     usable = [
         (hole, entry.rank)
-        for hole, entry in sorted(holes, key=lambda it: it[0].center[1])
+        for hole, entry in holes
         if is_target(entry) and not hole.misfit and not any(clash(hole, it, setup) for it in stars)
     ]
+    usable.sort(key=lambda it: it[0].center.y)
+    priorities = [priority for _, priority in usable]
     clashes = [
         sum(1 << at for at, (other, _) in enumerate(usable) if clash(hole, other, setup))
         for hole, _ in usable
@@ -154,7 +168,7 @@ def best_total(entries, setup, rotation):
         linked = linked_to(top, left)
         if linked != left:
             return best(linked) + best(left ^ linked)
-        return max(best(left ^ (1 << top)), usable[top][1] + best(left & ~clashes[top]))
+        return max(best(left ^ (1 << top)), priorities[top] + best(left & ~clashes[top]))
 
     return best((1 << len(usable)) - 1)
 

@@ -166,7 +166,7 @@ def without_sum(stdout, setup):
         with open(path.replace("plate", "table").replace(".svg", ".txt"), encoding="utf-8") as file:
             slits = sum(row[0] != "-" for row in rows(file.read().split("\n\n")[2]))
         holes = rects(xml.parse(path).getroot(), "holes")
-        added += sum(top - bottom - setup.slit_length for _, _, bottom, top in holes[:slits])
+        added += sum(hole.height - setup.slit_length for hole in holes[:slits])
     *lines, last_line = stdout.splitlines(keepends=True)
     assert last_line == f"Slit length added: {added // 1000}.{added % 1000:03} mm.\n"
     return "".join(lines)

@@ -58,8 +58,14 @@ def check_entries(entry_rows, entries, setup, rotation):
 
 
 def with_ends(hole, top, bottom):
-    opening, stripe = (rect[:2] + (bottom, top) for rect in (hole.opening, hole.stripe))
+    opening, stripe = (rect._replace(top=top, bottom=bottom) for rect in (hole.opening, hole.stripe))
     return hole._replace(opening=opening, stripe=stripe)
+
+
+def moved(hole, end, by):
+    """The hole with its "top" or its "bottom" further out."""
+    up, down = (by, 0) if end == "top" else (0, by)
+    return with_ends(hole, hole.opening.top + up, hole.opening.bottom - down)
 
 
 def check_ends(planned, ends, setup):
@@ -75,27 +81,18 @@ def check_ends(planned, ends, setup):
 
     for name, (top, bottom) in ends.items():
         assert is_allowed(name, cut[name], cut), name
-        low, high = planned[name].opening[2:]
-        for added, is_top in (top - high, True), (low - bottom, False):
+        up, down = top - planned[name].opening.top, planned[name].opening.bottom - bottom
+        for end, facing, added in ("top", "bottom", up), ("bottom", "top", down):
             assert 0 <= added <= setup.extend, name
             if added == setup.extend:
                 continue
 
-            def moved(hole, by):
-                was_bottom, was_top = hole.opening[2:]
-                return with_ends(hole, was_top + by * is_top, was_bottom - by * (not is_top))
-
             # An end that's short couldn't go a micron further.
-            assert not is_allowed(name, moved(cut[name], 1), cut), name
+            assert not is_allowed(name, moved(cut[name], end, 1), cut), name
 
             # Nor did it get less than its share. That micron wouldn't fit even if no other slit had
             # grown by more than this end.
             more = added + 1
-            alike = dict(planned)
-            for other in ends:
-                its_bottom, its_top = planned[other].opening[2:]
-                alike[other] = with_ends(
-                    planned[other], its_top + more * (not is_top), its_bottom - more * is_top
-                )
-            assert not is_allowed(name, moved(planned[name], more), alike), name
+            alike = planned | {other: moved(planned[other], facing, more) for other in ends}
+            assert not is_allowed(name, moved(planned[name], end, more), alike), name
     return cut
