@@ -11,6 +11,10 @@ from model import Point, Rect, around, is_target, is_within, microns, near, on_p
 SVG = "{http://www.w3.org/2000/svg}"
 
 
+def read_svg(path):
+    return xml.parse(path).getroot()
+
+
 def rect_of(element):
     x, y, w, h = (microns(element.get(key)) for key in ("x", "y", "width", "height"))
     return Rect(x, x + w, -y - h, -y)
@@ -35,12 +39,19 @@ def inked(text, svg):
     return Rect(left, right, -y - 0.21 * size, -y + 0.76 * size)
 
 
-def check_drawings(cut, entries, setup, suffix):
+def check_drawings(plate, preview, cut, entries, setup, rotation):
     """`cut` has each hole by its object's name, in the order of their numbers."""
-    plate = xml.parse(f"mask/plate{suffix}.svg").getroot()
-    preview = xml.parse(f"mask/stripes{suffix}.svg").getroot()
+    check_places(plate, preview, cut, entries, setup)
+    check_plate_numbers(plate, cut, setup)
+    check_preview_numbers(preview, cut, setup)
+    check_dots(preview, cut, entries, setup, rotation)
+    check_nothing_is_hidden(preview, cut, setup)
+    check_compass(plate, setup, rotation)
+    check_compass(preview, setup, rotation)
 
-    # The plate is at full size, and each hole and stripe is where its object's light falls.
+
+def check_places(plate, preview, cut, entries, setup):
+    """The plate is at full size, and each hole and stripe is where its object's light falls."""
     _, _, width, height = plate.get("viewBox").split()
     assert (plate.get("width"), plate.get("height")) == (width + "mm", height + "mm")
     assert not any("transform" in element.attrib for element in plate.iter())
@@ -51,12 +62,16 @@ def check_drawings(cut, entries, setup, suffix):
         stripes = [cut[name].stripe for name in cut if is_target(entries[name]) == of_targets]
         assert rects(preview, group) == stripes
 
-    # On the plate, no number touches another, or a hole.
+
+def check_plate_numbers(plate, cut, setup):
+    """No number touches another, or a hole."""
     numbers = check_numbers(plate, r"(\d+)(?: \((.*)\))?", cut, setup)
     marks = numbers + [hole.opening for hole in cut.values()]
     assert not any(overlap(a, b) for a, b in itertools.combinations(marks, 2))
 
-    # The preview's numbers are black, so they only show on a stripe.
+
+def check_preview_numbers(preview, cut, setup):
+    """They're black, so they only show on a stripe."""
     numbers = check_numbers(preview, r"(\d+)(?: · (.*))?", cut, setup)
     for number, (name, hole) in zip(numbers, cut.items()):
         assert is_within(number, setup.detector), name
@@ -85,20 +100,19 @@ def check_numbers(svg, form, cut, setup):
     return [inked(text, svg) for _, _, text in labels]
 
 
-def check_dots(path, cut, entries, setup, rotation):
+def check_dots(svg, cut, entries, setup, rotation):
     """Each target that was left out has a dot, if it's in view, and nothing else has."""
     left, right, bottom, top = around((0, 0), *map(max, setup.plate, setup.detector))
     left_out = (entry for name, entry in entries.items() if is_target(entry) and name not in cut)
     places = (on_plate(entry, setup, rotation) for entry in left_out)
-    dots = xml.parse(path).getroot().find(".//*[@id='left-out']")
+    dots = svg.find(".//*[@id='left-out']")
     assert [center_of(it) for it in dots] == [
         (x, y) for x, y in places if left <= x <= right and bottom <= y <= top
     ]
 
 
-def check_nothing_is_hidden(path, cut, setup):
+def check_nothing_is_hidden(svg, cut, setup):
     """Whatever the dots are painted over is still plain to see, and so is what's painted on them."""
-    svg = xml.parse(path).getroot()
     order = list(svg.iter())
     dots = svg.find(".//*[@id='left-out']")
     earlier = order[: order.index(dots)]
@@ -129,9 +143,8 @@ def check_nothing_is_hidden(path, cut, setup):
             assert hidden <= 100, f"{hidden // 2}% of the stripe or the hole of {name} is hidden"
 
 
-def check_compass(path, setup, rotation):
+def check_compass(svg, setup, rotation):
     """Each arm points to where light from that side of the center falls, and has its letter."""
-    svg = xml.parse(path).getroot()
     arms = svg.find(".//*[@stroke-linecap]")
     letters = [text for text in svg.iter(SVG + "text") if text.text in ("N", "E")]
     assert len(arms) == 2 and [text.text for text in letters] == ["N", "E"]
@@ -142,4 +155,5 @@ def check_compass(path, setup, rotation):
         for tip in end, baseline + 0.36j * microns(letter.get("font-size")):
             # Each end is rounded to a micron, and so is the place of the light.
             slack = 1.5 / abs(tip - start) + 1 / math.hypot(x, y) + 0.002
-            assert abs(cmath.phase((tip - start) / complex(x, y))) <= slack, (path, rotation)
+            error = abs(cmath.phase((tip - start) / complex(x, y)))
+            assert error <= slack, (svg.findtext(SVG + "title"), rotation)

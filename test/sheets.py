@@ -1,19 +1,19 @@
 #!/usr/bin/env python3
-"""Runs the built program on the fields of fields.py, and checks the rules on the files that it saves.
+"""Runs the built program on the fields of fields.py, and checks the files that it saves.
 
-run_checks.py does the checking, with table_checks.py and drawing_checks.py. They all go by model.py.
+run_checks.py does the checking, with table_checks.py and drawing_checks.py, against model.py.
 """
 import itertools
 import os
 import re
 import subprocess
 import sys
-import xml.etree.ElementTree as xml
 
+from drawing_checks import read_svg
 from fields import cluster, knotted_field, sparse_field, tiny_field, with_visits
 from model import OFF_DETECTOR, OFF_PLATE, Setup
 from program import run
-from run_checks import check, check_extended, check_set
+from run_checks import check_extended, check_set, check_single
 
 CENTER = (53.125, -27.8)
 CROWDED = Setup(stripe=25_000, rotations=(0, 40), is_crowded=True)
@@ -26,7 +26,7 @@ def test_clusters():
         (500, (0.01, -85.0), Setup(stripe=50_000, center=(0.01, -85.0))),  # across 0h
         (10_000, (201.4, -43.0), Setup(stripe=25_000, center=(201.4, -43.0), is_crowded=True)),
     ):
-        table = check(cluster(count, center), setup)
+        table = check_single(cluster(count, center), setup).text
         assert int(re.search(r": (\d+) of", table)[1]) > 20
 
 
@@ -39,12 +39,12 @@ def test_a_close_race_between_rotations():
 def test_sparse_fields():
     sizes = itertools.product((500, 750, 1_000), (1_500, 3_000, 5_000))
     for seed, (count, stripe) in enumerate(sizes):
-        check(*sparse_field(seed, count, stripe))
+        check_single(*sparse_field(seed, count, stripe))
 
 
 def test_knotted_fields():
     for seed in range(30):
-        check(*knotted_field(seed))
+        check_single(*knotted_field(seed))
 
 
 def test_the_example_has_bright_dots():
@@ -53,7 +53,7 @@ def test_the_example_has_bright_dots():
     lists = f"{example}/targets.csv", f"{example}/stars.csv"
     options = "--scale 2.9 --stripe 90 --out mask".split()
     subprocess.run([os.environ["PROGRAM"], *lists, *options], check=True, capture_output=True)
-    layers = list(xml.parse("mask/stripes.svg").getroot())
+    layers = list(read_svg("mask/stripes.svg"))
     at = [it.attrib for it in layers].index({"id": "left-out"})
     assert {"target-stripes", "star-stripes"} <= {it.get("id") for it in layers[:at]}
     assert layers[at + 1][0].get("font-family") == "monospace"
@@ -61,7 +61,7 @@ def test_the_example_has_bright_dots():
 
 def test_tiny_fields():
     """Between them, they have to show every kind of row."""
-    seen = "".join(check(*tiny_field(seed)) for seed in range(200))
+    seen = "".join(check_single(*tiny_field(seed)).text for seed in range(200))
     for kind in (
         *(rf"- +g\d.* {why}" for why in (OFF_PLATE, OFF_DETECTOR, "to slit", "to star hole")),
         *(f"- +spare.* {why}" for why in (OFF_PLATE, OFF_DETECTOR, "to slit", "to star hole")),
@@ -82,7 +82,7 @@ def test_tiny_sets():
     seen = ""
     for seed in range(200, 300):
         entries, setup = tiny_field(seed)
-        seen += check_set(with_visits(entries, seed), setup, seed % 20 + 1)
+        seen += check_set(with_visits(entries, seed), setup, seed % 20 + 1).text
     for kind in "on mask 1\n", "on masks 1, 2", ",done", "needs another", "fits at no", " 20:":
         assert kind in seen, kind
 
